@@ -1,0 +1,24 @@
+# Notes
+
+## Open questions about the spec
+- **Is a swapped position an error or a warning?** It's an error on either kind of evidence, since
+  the map would put the asset in the wrong place. A position that's outside the park both ways round
+  is only a warning, since a trail may leave the park.
+- **Is an impossible latitude always evidence of a swap?** Only if the reversed position is on the
+  globe. `[500000, 4649776]` and `[120, 95]` are errors, but aren't called swapped.
+- **What about a line that crosses the antimeridian without being split?** RFC 7946 draws it the
+  long way round, and only says that it should be cut. So it gets a warning.
+
+## Rules that must always hold
+1. A ring that doesn't end exactly where it starts is always an error, however small the gap.
+2. A backward ring gets a warning of its own, which never fails my map. A ring that runs the right
+   way never gets it.
+3. My coordinates are called swapped only on evidence: the latitude is impossible and the reverse is
+   possible, or the point fits my park only when reversed.
+4. A feature that's split at the antimeridian is one valid feature. Neither it nor my park is ever
+   merged or stretched around the globe.
+5. Each problem names the feature that it's in, and the line and column where I'll find it.
+6. A map with an error, or one that couldn't be read, never passes, and no file crashes the checker.
+7. My files are never changed.
+
+## Other rules
