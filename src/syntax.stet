@@ -19,6 +19,25 @@ pub data Member { offset: Size, name: Text, value: Value }
 
 pub data SyntaxError { offset: Size, message: Text }
 
+// If an object repeats the name, this finds the last, as most readers of JSON do.
+pub fn Value.get(self, name: Str) -> read Value? {
+  :object(members) = @content else return none
+  member = try members.last_where(each => each.name == name)
+  member.value
+}
+
+// Says what sort of value this is, for a message.
+pub fn Value.description(self) -> Str {
+  match @content {
+    :null => "null"
+    :bool(truth) => if truth { "true" } else { "false" }
+    :number(_) => "a number"
+    :string(_) => "a string"
+    :array(_) => "an array"
+    :object(_) => "an object"
+  }
+}
+
 // RFC 8259 lets a reader limit nesting. A map's own structure takes fewer than ten levels.
 const max_nesting = 512
 

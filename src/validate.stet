@@ -1,4 +1,5 @@
 // Takes a file's bytes to its report. Nothing from here down uses a port.
+import ./objects
 import ./problem { Problem }
 import ./report { Report }
 import ./syntax
@@ -15,11 +16,12 @@ pub fn validate(file: [u8]) -> Report {
     problems.push(Problem { offset: 0, kind: :byte_order_mark, message })
   }
 
-  _ = syntax.parse(decode(bytes)) catch e {
+  root = syntax.parse(decode(bytes)) catch e {
     problems.push(Problem { offset: e.offset, kind: :not_json, message: e.message })
     return Report.new(bytes, problems)
   }
 
+  problems.append(objects.check(root))
   Report.new(bytes, problems)
 }
 

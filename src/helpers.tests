@@ -1,0 +1,22 @@
+// Builds small maps, and reads their reports.
+import ./problem { Kind }
+import ./validate { validate }
+
+pub fn geometry(title: Str, coordinates: Str) -> Text {
+  "\{\"type\": \"{title}\", \"coordinates\": {coordinates}}"
+}
+
+pub fn feature(shape: Str) -> Text {
+  "\{\"type\": \"Feature\", \"properties\": null, \"geometry\": {shape}}"
+}
+
+pub fn collection(features: [Text]) -> Text {
+  "\{\"type\": \"FeatureCollection\", \"features\": [\n{features.join(",\n")}\n]}"
+}
+
+pub fn kinds(map: Str) -> List<Kind> { validate(map).findings.map(found => found.problem.kind) }
+
+// One line for each problem, with its column.
+pub fn messages(map: Str) -> Text {
+  validate(map).findings.map(found => "{found.column}: {found.problem.message}").join("\n")
+}

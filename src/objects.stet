@@ -1,0 +1,152 @@
+// Checks GeoJSON's objects and their members (RFC 7946, sections 3 and 7).
+import ./problem { Kind, Problem, excerpt, wrong_value }
+import ./syntax { Member, Value }
+
+type Family = geometry | feature | feature_collection
+
+table ObjectType      | title: Str           | family: Family {
+  point               | "Point"              | :geometry
+  multi_point         | "MultiPoint"         | :geometry
+  line_string         | "LineString"         | :geometry
+  multi_line_string   | "MultiLineString"    | :geometry
+  polygon             | "Polygon"            | :geometry
+  multi_polygon       | "MultiPolygon"       | :geometry
+  geometry_collection | "GeometryCollection" | :geometry
+  feature             | "Feature"            | :feature
+  feature_collection  | "FeatureCollection"  | :feature_collection
+}
+
+// Where an object stands, which decides the family that it must belong to.
+table Slot           | subject: Str | family: Family? {
+  top                | "a map"      | none
+  feature            | "a feature"  | :feature
+  geometry           | "a geometry" | :geometry
+  collected_geometry | "a geometry" | :geometry
+}
+
+// The only family that may have a member of this name (section 7.1).
+table owner_of(name: Str) -> Family? {
+  "coordinates" or "geometries" => :geometry
+  "geometry" or "properties"    => :feature
+  "features"                    => :feature_collection
+  else                          => none
+}
+
+// Any other member is foreign (section 6.1), and isn't looked at.
+fn is_defined(name: Str) -> Bool { name is "type" | "id" | "bbox" or owner_of(name) is not none }
+
+type Checker { problems: List<Problem> = [] }
+
+pub fn check(root: Value) -> List<Problem> {
+  var checker = Checker {}
+  checker.check_object(root, :top)
+  checker.problems
+}
+
+fn Checker.check_object(edit self, object: Value, slot: Slot) {
+  :object(members) =
+    object.content else return @problems.push(wrong_value(object, slot.subject, "an object"))
+
+  object_type = @read_type(object, slot) else return
+  @check_names(members, object_type)
+  match object_type {
+    :feature_collection => @check_collection(object, "features", :feature)
+    :geometry_collection => @check_collection(object, "geometries", :collected_geometry)
+    :feature => @check_feature(object)
+    :point | :multi_point | :line_string | :multi_line_string | :polygon | :multi_polygon => {
+      _ = @required(object, "coordinates")
+    }
+  }
+}
+
+// A type that's misplaced or in the wrong case is reported but still returned, so that the
+// technician learns of the object's other problems in the same run.
+fn Checker.read_type(edit self, object: Value, slot: Slot) -> ObjectType? {
+  value = @required(object, "type") else return if slot is :feature { :feature } else { none }
+  :string(written) = value.content else {
+    @problems.push(wrong_value(value, `"type"`, "a string"))
+    return none
+  }
+
+  found = ObjectType.all.first_where(known => known.title.equals_no_case_ascii(written)) else {
+    @add(value.offset, :wrong_type, "\"{excerpt(written)}\" isn't a GeoJSON type")
+    return none
+  }
+
+  if written != found.title {
+    @add(value.offset, :wrong_type, "\"{written}\" must be written \"{found.title}\"")
+  }
+
+  if slot.family is some(family) and family != found.family {
+    @add(value.offset, :wrong_type, "{slot.subject} belongs here, but this is a {found.title}")
+  }
+
+  if slot is :collected_geometry and found is :geometry_collection {
+    @add(value.offset, :nested_collection, "a GeometryCollection shouldn't be inside another")
+  }
+
+  found
+}
+
+fn Checker.check_names(edit self, members: [Member], object_type: ObjectType) {
+  var seen = Set<Text>()
+  for member in members {
+    name = member.name
+    if name == "crs" {
+      message = `"crs" is obsolete, and coordinates are always WGS 84 longitude and latitude`
+      @add(member.offset, :obsolete_crs, message)
+    }
+
+    if not is_defined(name) { continue }
+    if owner_of(name) is some(owner) and owner != object_type.family {
+      @add(member.offset, :forbidden_member, "a {object_type.title} can't have \"{name}\"")
+    }
+
+    // This is an error because the earlier value goes unchecked, and some programs would use it.
+    if seen.has(name) {
+      @add(member.offset, :repeated_member, "\"{name}\" is repeated, and only the last is checked")
+    }
+
+    seen.add(name)
+  }
+}
+
+fn Checker.check_collection(edit self, object: Value, name: Str, slot: Slot) {
+  list = @required(object, name) else return
+  :array(items) =
+    list.content else return @problems.push(wrong_value(list, "\"{name}\"", "an array"))
+
+  for item in items { @check_object(item, slot) }
+}
+
+fn Checker.check_feature(edit self, feature: Value) {
+  if feature.get("id") is some(id) and id.content is not :string(_) | :number(_) {
+    @problems.push(wrong_value(id, `"id"`, "a string or a number"))
+  }
+
+  if @required(feature, "properties") is some(properties) {
+    if properties.content is not :object(_) | :null {
+      @problems.push(wrong_value(properties, `"properties"`, "an object or null"))
+    }
+  }
+
+  if @required(feature, "geometry") is some(geometry) and geometry.content is not :null {
+    @check_object(geometry, :geometry)
+  }
+}
+
+// Reports the member if it's missing.
+fn Checker.required(edit self, object: Value, name: Str) -> read Value? {
+  from object
+
+  value = object.get(name)
+  if value is none {
+    @add(object.offset, :missing_member, "this object has no \"{name}\"")
+  }
+
+  value
+}
+
+fn Checker.add(edit self, offset: Size, kind: Kind, take message: Text) {
+  @problems.push(Problem { offset, kind, message })
+}

@@ -1,0 +1,80 @@
+import ./helpers { collection, feature, geometry, kinds, messages }
+
+const bench = geometry("Point", "[1, 2]")
+
+fn geometries(items: Str) -> Text {
+  "\{\"type\": \"GeometryCollection\", \"geometries\": [{items}]}"
+}
+
+test "any GeoJSON object may be the whole map" {
+  expect kinds(bench) == []
+  expect kinds(feature(bench)) == []
+  expect kinds(collection([])) == []
+  expect kinds(collection([feature("null"), feature(geometries(bench))])) == []
+  expect messages("[]") == "1: a map must be an object, but this is an array"
+}
+
+test "the type must be one of the nine, spelled exactly" {
+  expect messages(`{}`) == `1: this object has no "type"`
+  expect messages(`{"type": 7}`) == `10: "type" must be a string, but this is a number`
+  expect messages(`{"type": "Circle"}`) == `10: "Circle" isn't a GeoJSON type`
+  expect messages(geometry("point", "[1, 2]")) == `10: "point" must be written "Point"`
+}
+
+test "an object must be of the sort that belongs where it is" {
+  expect messages(collection([bench])) == "10: a feature belongs here, but this is a Point"
+  expect messages(collection(["null"])) == "1: a feature must be an object, but this is null"
+  expect kinds(feature(feature(bench))) == [:wrong_type]
+  expect kinds(feature("false")) == [:wrong_value]
+  expect kinds(geometries(feature(bench))) == [:wrong_type]
+  expect kinds(geometries("null")) == [:wrong_value]
+  expect kinds(geometries(geometries(bench))) == [:nested_collection]
+}
+
+test "an object with a bad type is still checked, where it's plain what was meant" {
+  expect kinds(`{"type": "POINT"}`) == [:missing_member, :wrong_type]
+  expect kinds(collection([`{"properties": 1, "geometry": null}`]))
+    == [:missing_member, :wrong_value]
+}
+
+test "each type has its required members" {
+  expect messages(`{"type": "Feature"}`)
+    == "1: this object has no \"properties\"\n1: this object has no \"geometry\""
+  expect messages(`{"type": "FeatureCollection"}`) == `1: this object has no "features"`
+  expect messages(`{"type": "GeometryCollection"}`) == `1: this object has no "geometries"`
+  expect messages(`{"type": "Polygon"}`) == `1: this object has no "coordinates"`
+  expect kinds(`{"type": "FeatureCollection", "features": {}}`) == [:wrong_value]
+}
+
+fn feature_with(member: Str) -> Text {
+  "\{{member}, \"type\": \"Feature\", \"properties\": \{}, \"geometry\": null}"
+}
+
+test "an id is a string or a number" {
+  expect kinds(feature_with(each(`"id": 7`, `"id": "b7"`))) == []
+  expect kinds(feature_with(each(`"id": null`, `"id": [7]`))) == [:wrong_value]
+}
+
+test "a member that defines another type is forbidden" {
+  expect messages(feature_with(`"coordinates": []`)) == `2: a Feature can't have "coordinates"`
+  expect kinds(feature_with(each(`"geometries": []`, `"features": []`))) == [:forbidden_member]
+  expect kinds(`{"type": "Point", "coordinates": [1, 2], "properties": {}}`) == [:forbidden_member]
+  expect kinds(`{"type": "FeatureCollection", "features": [], "geometry": null}`)
+    == [:forbidden_member]
+}
+
+test "foreign members are left alone, apart from crs" {
+  expect kinds(feature_with(`"centerline": {"type": "Polygon"}, "centerline": 1`)) == []
+  expect kinds(feature_with(`"crs": {}`)) == [:obsolete_crs]
+}
+
+test "a repeated member can't hide a problem" {
+  expect kinds(feature_with(`"geometry": {"type": "Polygon"}`)) == [:repeated_member]
+  expect kinds(feature_with(`"\u0074ype": "Point"`)) == [:repeated_member]
+}
+
+test "the deepest map that can be read can be checked" {
+  var map = geometry("Point", "[]")
+  for _ in 0..255 { map = geometries(map) }
+  expect kinds(map) == List.filled(254, Kind.nested_collection)
+}
