@@ -2,12 +2,12 @@
 import server/scenarios { CommandResult, run_command, start_command, write_file }
 
 const good = `{"type": "Point", "coordinates": [-122.3, 47.6]}`
-const good_report = "good: passed: 0 errors, 0 warnings\n"
+const good_report = "good: passed: 0 features, 0 errors, 0 warnings\n"
 
 const cut = "\{\n  \"type\": \"Point\","
 const cut_report = """
   cut:2:19: error: expected a name in double quotes, but found the end of the file [not-json]
-  cut: failed: 1 error, 0 warnings
+  cut: failed: 0 features, 1 error, 0 warnings
 
   """
 
@@ -42,7 +42,7 @@ test "a byte order mark is only a warning" with scenarios {
     write_file("marked", "\u{feff}{good}")
     stdout = """
       marked:1:1: warning: the file begins with a byte order mark, which some programs refuse [byte-order-mark]
-      marked: passed: 0 errors, 1 warning
+      marked: passed: 0 features, 0 errors, 1 warning
 
       """
     expect run_command("marked") == CommandResult { stdout }
@@ -54,7 +54,7 @@ test "text that isn't UTF-8 is an error at its first bad byte" with scenarios {
     write_file("latin", concat(["[\n\"é Caf", [0xe9], "\"]"]))
     stdout = """
       latin:2:7: error: this byte isn't UTF-8, so save the file as UTF-8 [not-json]
-      latin: failed: 1 error, 0 warnings
+      latin: failed: 0 features, 1 error, 0 warnings
 
       """
     expect run_command("latin") == CommandResult { exit_code: 1, stdout }

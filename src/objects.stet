@@ -35,19 +35,27 @@ table owner_of(name: Str) -> Family? {
 // Any other member is foreign (section 6.1), and isn't looked at.
 fn is_defined(name: Str) -> Bool { name is "type" | "id" | "bbox" or owner_of(name) is not none }
 
-type Checker { problems: List<Problem> = [] }
+pub data Checked { problems: List<Problem>, feature_count: Int }
 
-pub fn check(root: Value) -> List<Problem> {
+type Checker { problems: List<Problem> = [], feature_count: Int = 0 }
+
+pub fn check(root: Value) -> Checked {
   var checker = Checker {}
-  checker.check_object(root, :top)
-  checker.problems
+  if checker.check_object(root, :top) is some(:feature) {
+    checker.finish_feature(root, number: 1, first_problem: 0)
+  }
+
+  Checked { problems: checker.problems, feature_count: checker.feature_count }
 }
 
-fn Checker.check_object(edit self, object: Value, slot: Slot) {
-  :object(members) =
-    object.content else return @problems.push(wrong_value(object, slot.subject, "an object"))
+// Returns the type that the object was checked as.
+fn Checker.check_object(edit self, object: Value, slot: Slot) -> ObjectType? {
+  :object(members) = object.content else {
+    @problems.push(wrong_value(object, slot.subject, "an object"))
+    return none
+  }
 
-  object_type = @read_type(object, slot) else return
+  object_type = try @read_type(object, slot)
   @check_names(members, object_type)
   match object_type {
     :feature_collection => @check_collection(object, "features", :feature)
@@ -57,6 +65,8 @@ fn Checker.check_object(edit self, object: Value, slot: Slot) {
       _ = @required(object, "coordinates")
     }
   }
+
+  object_type
 }
 
 // A type that's misplaced or in the wrong case is reported but still returned, so that the
@@ -116,7 +126,33 @@ fn Checker.check_collection(edit self, object: Value, name: Str, slot: Slot) {
   :array(items) =
     list.content else return @problems.push(wrong_value(list, "\"{name}\"", "an array"))
 
-  for item in items { @check_object(item, slot) }
+  for index, item in items {
+    first_problem = @problems.size
+    _ = @check_object(item, slot)
+    if slot is :feature { @finish_feature(item, index + 1, first_problem) }
+  }
+}
+
+// Counts the feature, and names it in the problems that were found inside it.
+fn Checker.finish_feature(edit self, feature: Value, number: Int, first_problem: Size) {
+  @feature_count += 1
+  label = feature_label(feature, number)
+  for edit problem in @problems[first_problem..] { problem.feature = label }
+}
+
+// For example: feature 3 "Duck pond" (id 17)
+fn feature_label(feature: Value, number: Int) -> Text {
+  var label = "feature {number}"
+  if feature.get("properties") is some(properties) and properties.get("name") is some(name) {
+    if name.content is :string(text) { label.add(" \"{excerpt(text)}\"") }
+  }
+
+  if feature.get("id") is some(id) {
+    if id.content is :string(text) { label.add(" (id \"{excerpt(text)}\")") }
+    if id.content is :number(written) { label.add(" (id {excerpt(written)})") }
+  }
+
+  label
 }
 
 fn Checker.check_feature(edit self, feature: Value) {
@@ -131,7 +167,7 @@ fn Checker.check_feature(edit self, feature: Value) {
   }
 
   if @required(feature, "geometry") is some(geometry) and geometry.content is not :null {
-    @check_object(geometry, :geometry)
+    _ = @check_object(geometry, :geometry)
   }
 }
 

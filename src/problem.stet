@@ -16,8 +16,9 @@ pub table Kind      | severity: Severity {
   nested_collection | :warning
 }
 
-// `offset` is where the value at fault begins, in bytes from the start of the text.
-pub data Problem { offset: Size, kind: Kind, message: Text }
+// `offset` is where the value at fault begins, in bytes from the start of the text. `feature`
+// names the feature that the value is in, if it's in one.
+pub data Problem { offset: Size, kind: Kind, message: Text, feature: Text? = none }
 
 // The name that the report shows, such as not-json.
 pub fn Kind.code(self) -> Text { @name.replace("_", "-") }

@@ -2,22 +2,24 @@
 import printf
 import ./cursor { Cursor }
 import ./problem { Problem, Severity }
+import ./syntax { Value }
 
 // A problem, and how a person can find it.
-pub data Finding { problem: Problem, line: Int, column: Int }
+pub data Finding { problem: Problem, line: Int, column: Int, path: Text }
 
-pub data Report { findings: List<Finding> }
+pub data Report { findings: List<Finding>, feature_count: Int }
 
-// `text` is what the problems' offsets refer to.
-pub fn Report.new(text: [u8], take problems: List<Problem>) -> Report {
+// `text` is what the problems' offsets refer to, and `root` is its tree, if it could be parsed.
+pub fn locate(take problems: List<Problem>, text: [u8], root: read Value?) -> List<Finding> {
   problems.sort_by_int(problem => problem.offset)
   var findings = List<Finding>(), cursor = Cursor.new()
   for problem in take problems {
     cursor.advance(text, problem.offset)
-    findings.push(Finding { problem, line: cursor.line, column: cursor.column })
+    path = root?.path_to(problem.offset) else ""
+    findings.push(Finding { problem, line: cursor.line, column: cursor.column, path })
   }
 
-  Report { findings }
+  findings
 }
 
 pub fn Report.passes(self) -> Bool {
@@ -31,20 +33,28 @@ fn Report.count(self, severity: Severity) -> Int {
   @findings.count(finding => finding.problem.kind.severity == severity)
 }
 
+// Names in the map are other people's text, so they're made safe for a terminal.
 pub fn Report.each_line<E>(self, file_name: Str, show: fn(Str) fails E) {
   for finding in @findings {
     show(printf.replace_control_chars(finding.headline(file_name)))
+    if not finding.path.is_empty() { show(printf.replace_control_chars("    at {finding.path}")) }
   }
 
   show(printf.replace_control_chars("{file_name}: {@summary()}"))
 }
 
 fn Finding.headline(self, file_name: Str) -> Text {
-  kind = @problem.kind
-  "{file_name}:{@line}:{@column}: {kind.severity.name}: {@problem.message} [{kind.code()}]"
+  var line = "{file_name}:{@line}:{@column}: {@problem.kind.severity.name}: "
+  if @problem.feature is some(feature) { line.add("{feature}: ") }
+  line + "{@problem.message} [{@problem.kind.code()}]"
 }
 
 fn Report.summary(self) -> Text {
   verdict = if @passes() { "passed" } else { "failed" }
-  "{verdict}: {@count(:error).with_noun("error")}, {@count(:warning).with_noun("warning")}"
+  counts = [
+    @feature_count.with_noun("feature"),
+    @count(:error).with_noun("error"),
+    @count(:warning).with_noun("warning"),
+  ]
+  "{verdict}: {counts.join(", ")}"
 }

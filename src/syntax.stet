@@ -26,6 +26,27 @@ pub fn Value.get(self, name: Str) -> read Value? {
   member.value
 }
 
+// The way down to the value or the name that begins at `offset`, such as features[2].geometry. It's
+// empty for this value itself.
+pub fn Value.path_to(self, offset: Size) -> Text {
+  var path = ""
+  @add_path_to(offset, edit path)
+  path.trim_prefix(".")
+}
+
+fn Value.add_path_to(self, offset: Size, edit path: Text) {
+  if @content is :array(items) {
+    index = items.partition_point(item => item.offset <= offset) - 1
+    item = items.get(index) else return
+    path.add("[{index}]")
+    item.add_path_to(offset, edit path)
+  } else if @content is :object(members) {
+    member = members.get(members.partition_point(each => each.offset <= offset) - 1) else return
+    path.add(".{member.name}")
+    member.value.add_path_to(offset, edit path)
+  }
+}
+
 // Says what sort of value this is, for a message.
 pub fn Value.description(self) -> Str {
   match @content {

@@ -31,6 +31,16 @@ test "values keep their offsets, and numbers their spelling" {
   ])
 }
 
+test "a path leads to the value or the name at an offset" {
+  root = parse(`{"a": [0, [1, {"b": 2}]], "c": 3}`)
+  expect root.path_to(0) == ""
+  expect root.path_to(each(1, 6)) == "a"
+  expect root.path_to(7) == "a[0]"
+  expect root.path_to(10) == "a[1]"
+  expect root.path_to(20) == "a[1][1].b"
+  expect root.path_to(26) == "c"
+}
+
 test "a mistake is reported where it is" {
   expect outcome("") == "0: expected a value, but found the end of the file"
   expect outcome("[1,]") == "3: expected a value, but found ']'"

@@ -1,7 +1,7 @@
 // Takes a file's bytes to its report. Nothing from here down uses a port.
 import ./objects
 import ./problem { Problem }
-import ./report { Report }
+import ./report { Report, locate }
 import ./syntax
 
 const byte_order_mark: [u8; 3] = [0xef, 0xbb, 0xbf]
@@ -18,11 +18,12 @@ pub fn validate(file: [u8]) -> Report {
 
   root = syntax.parse(decode(bytes)) catch e {
     problems.push(Problem { offset: e.offset, kind: :not_json, message: e.message })
-    return Report.new(bytes, problems)
+    return Report { findings: locate(problems, bytes, none), feature_count: 0 }
   }
 
-  problems.append(objects.check(root))
-  Report.new(bytes, problems)
+  checked = objects.check(root)
+  problems.append(checked.problems)
+  Report { findings: locate(problems, bytes, root), feature_count: checked.feature_count }
 }
 
 fn decode(bytes: [u8]) -> Str {
