@@ -1,4 +1,5 @@
 // Checks GeoJSON's objects and their members (RFC 7946, sections 3 and 7).
+import ./coordinates { Shape }
 import ./problem { Kind, Problem, excerpt, wrong_value }
 import ./syntax { Member, Value }
 
@@ -61,9 +62,12 @@ fn Checker.check_object(edit self, object: Value, slot: Slot) -> ObjectType? {
     :feature_collection => @check_collection(object, "features", :feature)
     :geometry_collection => @check_collection(object, "geometries", :collected_geometry)
     :feature => @check_feature(object)
-    :point | :multi_point | :line_string | :multi_line_string | :polygon | :multi_polygon => {
-      _ = @required(object, "coordinates")
-    }
+    :point => @check_coordinates(object, :point)
+    :multi_point => @check_coordinates(object, :points)
+    :line_string => @check_coordinates(object, :line)
+    :multi_line_string => @check_coordinates(object, :lines)
+    :polygon => @check_coordinates(object, :polygon)
+    :multi_polygon => @check_coordinates(object, :polygons)
   }
 
   object_type
@@ -169,6 +173,11 @@ fn Checker.check_feature(edit self, feature: Value) {
   if @required(feature, "geometry") is some(geometry) and geometry.content is not :null {
     _ = @check_object(geometry, :geometry)
   }
+}
+
+fn Checker.check_coordinates(edit self, geometry: Value, shape: Shape) {
+  value = @required(geometry, "coordinates") else return
+  @problems.append(coordinates.check(value, shape))
 }
 
 // Reports the member if it's missing.

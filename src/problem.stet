@@ -14,6 +14,10 @@ pub table Kind      | severity: Severity {
   repeated_member   | :error
   obsolete_crs      | :warning
   nested_collection | :warning
+  wrong_nesting     | :error
+  short_position    | :error
+  long_position     | :warning
+  too_few_positions | :error
 }
 
 // `offset` is where the value at fault begins, in bytes from the start of the text. `feature`

@@ -1,0 +1,122 @@
+// Checks a geometry's "coordinates" (RFC 7946, section 3.1).
+import ./position { Position }
+import ./problem { Kind, Problem, wrong_value }
+import ./syntax { Value }
+
+// `depth` is how many arrays enclose each number.
+pub table Shape | depth: Int | example: Str {
+  point         | 1          | "[x, y]"
+  points        | 2          | "[[x, y], …]"
+  line          | 2          | "[[x, y], …]"
+  lines         | 3          | "[[[x, y], …], …]"
+  polygon       | 3          | "[[[x, y], …], …]"
+  polygons      | 4          | "[[[[x, y], …], …], …]"
+}
+
+const min_line_positions = 2
+const min_ring_positions = 4
+
+type Checker { problems: List<Problem> = [] }
+
+pub fn check(coordinates: Value, shape: Shape) -> List<Problem> {
+  var checker = Checker {}
+  checker.check_shape(coordinates, shape)
+  checker.problems
+}
+
+fn Checker.check_shape(edit self, coordinates: Value, shape: Shape) {
+  parts = @read_array(coordinates, `"coordinates"`) else return
+  if parts.is_empty() { return }  // Section 3.1 allows this, as a geometry with no place.
+
+  // A missing or extra pair of brackets is one mistake, and not one for each position.
+  if uniform_depth(coordinates) is some(depth) and depth != shape.depth {
+    message = "these arrays are nested {depth} deep, but this type needs {shape.example}"
+    return @add(coordinates.offset, :wrong_nesting, message)
+  }
+
+  match shape {
+    :point => _ = @read_positions([coordinates])
+    :points => _ = @read_positions(parts)
+    :line => @check_line(coordinates)
+    :lines => for line in parts { @check_line(line) }
+    :polygon => @check_polygon(coordinates)
+    :polygons => for polygon in parts { @check_polygon(polygon) }
+  }
+}
+
+// How many arrays enclose each number, if there are only numbers and they're all equally deep.
+fn uniform_depth(value: Value) -> Int? {
+  if value.content is :number(_) { return 0 }
+  :array(items) = value.content else return none
+  depth = try uniform_depth(try items.first())
+  if items[1..].all(item => uniform_depth(item) == depth) { depth + 1 } else { none }
+}
+
+fn Checker.check_line(edit self, line: Value) {
+  items = @read_array(line, "a line") else return
+  @check_length(line, "a line", items.size, min_line_positions)
+  _ = @read_positions(items)
+}
+
+fn Checker.check_polygon(edit self, polygon: Value) {
+  rings = @read_array(polygon, "a polygon") else return
+  for ring in rings { @check_ring(ring) }
+}
+
+fn Checker.check_ring(edit self, ring: Value) {
+  items = @read_array(ring, "a ring") else return
+  @check_length(ring, "a ring", items.size, min_ring_positions)
+  _ = @read_positions(items)
+}
+
+fn Checker.check_length(edit self, value: Value, subject: Str, count: Int, minimum: Int) {
+  if count >= minimum { return }
+  message = "{subject} needs at least {minimum} positions, but this has {count}"
+  @add(value.offset, :too_few_positions, message)
+}
+
+// An item that isn't a position is reported, and is none in the result.
+fn Checker.read_positions(edit self, items: [Value]) -> List<Position?> {
+  from items
+
+  items.map(item => @read_position(item))
+}
+
+fn Checker.read_position(edit self, value: Value) -> Position? {
+  from value
+
+  items = try @read_array(value, "a position")
+  var numbers = List<Str>()
+  for item in items {
+    :number(written) = item.content else {
+      @problems.push(wrong_value(item, "a coordinate", "a number"))
+      return none
+    }
+
+    numbers.push(written)
+  }
+
+  if numbers.size < 2 {
+    @add(value.offset, :short_position, "a position needs both a longitude and a latitude")
+    return none
+  }
+
+  if numbers.size > 3 {
+    message = "a position should have at most 3 numbers, but this has {numbers.size}"
+    @add(value.offset, :long_position, message)
+  }
+
+  Position { offset: value.offset, numbers }
+}
+
+fn Checker.read_array(edit self, value: Value, subject: Str) -> [Value]? {
+  from value
+
+  if value.content is :array(items) { return items }
+  @problems.push(wrong_value(value, subject, "an array"))
+  none
+}
+
+fn Checker.add(edit self, offset: Size, kind: Kind, take message: Text) {
+  @problems.push(Problem { offset, kind, message })
+}
