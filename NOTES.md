@@ -22,3 +22,5 @@
 7. My files are never changed.
 
 ## Other rules
+- A ring's ends are compared as exact decimals, with their altitudes. `1.0` equals `1`, but gets a
+  warning, since the RFC says that the ends should be written alike.

@@ -1,6 +1,7 @@
 // Checks a geometry's "coordinates" (RFC 7946, section 3.1).
 import ./position { Position }
 import ./problem { Kind, Problem, wrong_value }
+import ./ring { closure_problem }
 import ./syntax { Value }
 
 // `depth` is how many arrays enclose each number.
@@ -66,7 +67,12 @@ fn Checker.check_polygon(edit self, polygon: Value) {
 fn Checker.check_ring(edit self, ring: Value) {
   items = @read_array(ring, "a ring") else return
   @check_length(ring, "a ring", items.size, min_ring_positions)
-  _ = @read_positions(items)
+  positions = @read_positions(items)
+
+  // An end that can't be read is an error already.
+  if positions.first() is some(some(first)) and positions.last() is some(some(last)) {
+    if closure_problem(first, last) is some(problem) { @problems.push(problem) }
+  }
 }
 
 fn Checker.check_length(edit self, value: Value, subject: Str, count: Int, minimum: Int) {

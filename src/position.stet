@@ -1,4 +1,7 @@
 // A position as the file has it (RFC 7946, section 3.1.1).
+import ./problem { excerpt }
 
 // The numbers are as they were written: longitude, latitude and perhaps altitude.
 pub data Position { offset: Size, numbers: List<Str> } where numbers.size >= 2
+
+pub fn Position.text(self) -> Text { "[{@numbers.map(excerpt).join(", ")}]" }

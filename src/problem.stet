@@ -4,20 +4,22 @@ import ./syntax { Value }
 // An error fails the map, and a warning doesn't.
 pub type Severity = error | warning
 
-pub table Kind      | severity: Severity {
-  not_json          | :error
-  byte_order_mark   | :warning
-  wrong_type        | :error
-  missing_member    | :error
-  wrong_value       | :error
-  forbidden_member  | :error
-  repeated_member   | :error
-  obsolete_crs      | :warning
-  nested_collection | :warning
-  wrong_nesting     | :error
-  short_position    | :error
-  long_position     | :warning
-  too_few_positions | :error
+pub table Kind       | severity: Severity {
+  not_json           | :error
+  byte_order_mark    | :warning
+  wrong_type         | :error
+  missing_member     | :error
+  wrong_value        | :error
+  forbidden_member   | :error
+  repeated_member    | :error
+  obsolete_crs       | :warning
+  nested_collection  | :warning
+  wrong_nesting      | :error
+  short_position     | :error
+  long_position      | :warning
+  too_few_positions  | :error
+  unclosed_ring      | :error
+  ring_ends_spelling | :warning
 }
 
 // `offset` is where the value at fault begins, in bytes from the start of the text. `feature`

@@ -1,0 +1,35 @@
+// The rules for a polygon's rings (RFC 7946, section 3.1.6).
+import ./number { is_same_value }
+import ./position { Position }
+import ./problem { Problem }
+
+spec fn has_gap(first: Position, last: Position) -> Bool {
+  first.numbers.size != last.numbers.size
+    or any i in 0..first.numbers.size { not is_same_value(first.numbers[i], last.numbers[i]) }
+}
+
+// Takes a ring's two ends. The problem is placed at the last.
+pub fn closure_problem(first: Position, last: Position) -> Problem? {
+  // A gap in any number, even the altitude, is an error, and nothing else here is.
+  claim has_gap(first, last) == (result is some(found) and found.kind.severity is :error)
+  claim has_gap(first, last) == (result is some(found) and found.kind is :unclosed_ring)
+  claim if first.numbers == last.numbers { result is none }
+
+  if not is_same_position(first, last) {
+    message = "the ring isn't closed: it starts at {first.text()} but ends at {last.text()}"
+    return Problem { offset: last.offset, kind: :unclosed_ring, message }
+  }
+
+  if first.numbers == last.numbers { return none }
+  message = "the ring's ends are equal, but should be written alike: {first.text()}, {last.text()}"
+  Problem { offset: last.offset, kind: :ring_ends_spelling, message }
+}
+
+fn is_same_position(a: Position, b: Position) -> Bool {
+  if a.numbers.size != b.numbers.size { return false }
+  for i, written in a.numbers {
+    if not is_same_value(written, b.numbers[i]) { return false }
+  }
+
+  true
+}

@@ -1,0 +1,38 @@
+import ./helpers { collection, feature, geometry, kinds, messages }
+
+fn polygon(rings: Str) -> Text { geometry("Polygon", "[{rings}]") }
+
+const outer = "[[0, 0], [9, 0], [9, 9], [0, 9], [0, 0]]"
+const open_hole = "[[1, 1], [1, 2], [2, 2], [2, 1]]"
+
+fn ring_between(first: Str, last: Str) -> Text { polygon("[{first}, [9, 1], [9, 9], {last}]") }
+
+test "an unclosed ring is an error at its last position" {
+  expect messages(ring_between("[1, 1]", "[1, 9]"))
+    == "62: the ring isn't closed: it starts at [1, 1] but ends at [1, 9]"
+}
+
+test "no gap is too small, and altitude counts" {
+  last = each("[1.000000000000000000001, 1]", "[1, 0.99999999]", "[1, 1, 0]")
+  expect kinds(ring_between("[1, 1]", last)) == [:unclosed_ring]
+  expect kinds(ring_between("[1, 1, 5]", "[1, 1, 6]")) == [:unclosed_ring]
+}
+
+test "ends that are equal but written differently are only a warning" {
+  expect kinds(ring_between("[1, 0]", each("[1.0, 0]", "[1, -0]"))) == [:ring_ends_spelling]
+  expect kinds(ring_between("[1, 0]", "[ 1,0 ]")) == []
+}
+
+test "every ring is checked, wherever it is" {
+  expect kinds(polygon("{outer}, {open_hole}, {open_hole}")) == [:unclosed_ring, :unclosed_ring]
+  parts = geometry("MultiPolygon", "[[{outer}], [{outer}, {open_hole}]]")
+  nested = "\{\"type\": \"GeometryCollection\", \"geometries\": [{parts}]}"
+  expect kinds(collection([feature(nested)])) == [:unclosed_ring]
+}
+
+test "another problem in the ring doesn't hide that it's unclosed" {
+  expect kinds(polygon("[[0, 0], [1, 0], [1, 1]]")) == [:too_few_positions, :unclosed_ring]
+  expect kinds(polygon("[[0, 0], null, [1, 1], [0, 1]]")) == [:wrong_value, :unclosed_ring]
+}
+
+test "a line needn't be closed" { expect kinds(geometry("LineString", open_hole)) == [] }
