@@ -24,3 +24,4 @@
 ## Other rules
 - A ring's ends are compared as exact decimals, with their altitudes. `1.0` equals `1`, but gets a
   warning, since the RFC says that the ends should be written alike.
+- Every other check rounds coordinates to 12 decimal places, so `180.00000000000006` is in range.

@@ -1,4 +1,6 @@
 // Checks a geometry's "coordinates" (RFC 7946, section 3.1).
+import ./globe { read_angle }
+import ./order { Fault, judge }
 import ./position { Position }
 import ./problem { Kind, Problem, wrong_value }
 import ./ring { closure_problem }
@@ -16,6 +18,9 @@ pub table Shape | depth: Int | example: Str {
 
 const min_line_positions = 2
 const min_ring_positions = 4
+
+// A position, and what's wrong with where it is.
+data Vertex { position: Position, fault: Fault? }
 
 type Checker { problems: List<Problem> = [] }
 
@@ -36,8 +41,8 @@ fn Checker.check_shape(edit self, coordinates: Value, shape: Shape) {
   }
 
   match shape {
-    :point => _ = @read_positions([coordinates])
-    :points => _ = @read_positions(parts)
+    :point => _ = @check_positions([coordinates])
+    :points => _ = @check_positions(parts)
     :line => @check_line(coordinates)
     :lines => for line in parts { @check_line(line) }
     :polygon => @check_polygon(coordinates)
@@ -56,7 +61,7 @@ fn uniform_depth(value: Value) -> Int? {
 fn Checker.check_line(edit self, line: Value) {
   items = @read_array(line, "a line") else return
   @check_length(line, "a line", items.size, min_line_positions)
-  _ = @read_positions(items)
+  _ = @check_positions(items)
 }
 
 fn Checker.check_polygon(edit self, polygon: Value) {
@@ -67,11 +72,11 @@ fn Checker.check_polygon(edit self, polygon: Value) {
 fn Checker.check_ring(edit self, ring: Value) {
   items = @read_array(ring, "a ring") else return
   @check_length(ring, "a ring", items.size, min_ring_positions)
-  positions = @read_positions(items)
+  vertices = @check_positions(items)
 
   // An end that can't be read is an error already.
-  if positions.first() is some(some(first)) and positions.last() is some(some(last)) {
-    if closure_problem(first, last) is some(problem) { @problems.push(problem) }
+  if vertices.first() is some(some(first)) and vertices.last() is some(some(last)) {
+    if closure_problem(first.position, last.position) is some(problem) { @problems.push(problem) }
   }
 }
 
@@ -81,11 +86,28 @@ fn Checker.check_length(edit self, value: Value, subject: Str, count: Int, minim
   @add(value.offset, :too_few_positions, message)
 }
 
-// An item that isn't a position is reported, and is none in the result.
-fn Checker.read_positions(edit self, items: [Value]) -> List<Position?> {
+// An item that isn't a position is none in the result.
+fn Checker.check_positions(edit self, items: [Value]) -> List<Vertex?> {
   from items
 
-  items.map(item => @read_position(item))
+  vertices = items.map(item => @read_vertex(item))
+
+  // A whole trail is often swapped, so neighbors with the same fault make one problem.
+  for run in vertices.chunks_by(vertex => vertex?.fault) {
+    if run[0] is some(first) and first.fault is some(fault) {
+      @problems.push(fault.problem(first.position, run.size))
+    }
+  }
+
+  vertices
+}
+
+fn Checker.read_vertex(edit self, value: Value) -> Vertex? {
+  from value
+
+  position = try @read_position(value)
+  fault = judge(read_angle(position.numbers[0]), read_angle(position.numbers[1]))
+  Vertex { position, fault }
 }
 
 fn Checker.read_position(edit self, value: Value) -> Position? {

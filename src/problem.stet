@@ -20,6 +20,8 @@ pub table Kind       | severity: Severity {
   too_few_positions  | :error
   unclosed_ring      | :error
   ring_ends_spelling | :warning
+  swapped            | :error
+  out_of_range       | :error
 }
 
 // `offset` is where the value at fault begins, in bytes from the start of the text. `feature`

@@ -1,0 +1,34 @@
+import ./helpers { geometry, kinds, messages }
+
+fn point(numbers: Str) -> Text { geometry("Point", "[{numbers}]") }
+
+test "an impossible latitude is evidence of a swap" {
+  expect messages(point("47.6, -122.3"))
+    == "34: [47.6, -122.3] looks swapped: its latitude is impossible, and longitude goes first"
+  expect kinds(point(each("0, 90.000001", "-90, 180", "90, -180"))) == [:swapped]
+}
+
+test "a position that's possible as it's written isn't called swapped" {
+  expect kinds(point(each("51.5, -0.1", "-0.1, 51.5", "180, 90", "-180, -90", "0, 0, 8848"))) == []
+}
+
+test "nor is one that reversing wouldn't mend" {
+  numbers = each("120, 95", "181, 0", "0, -181", "500000, 4649776", "1e999, 0")
+  expect kinds(point(numbers)) == [:out_of_range]
+}
+
+test "neighbors with the same fault are one problem, at the first of them" {
+  line = geometry("MultiPoint", "[[1, 91], [2, 92], [3, 93], [4, 4], [5, 95], [200, 0], [201, 0]]")
+  expect messages(line) == """
+    40: [1, 91] looks swapped: its latitude is impossible, and longitude goes first (3 positions in a row)
+    75: [5, 95] looks swapped: its latitude is impossible, and longitude goes first
+    84: [200, 0] is out of range: longitude is -180 to 180, and latitude -90 to 90 (2 positions in a row)
+    """
+  expect kinds(geometry("LineString", "[[1, 91], null, [2, 92]]"))
+    == [:swapped, :wrong_value, :swapped]
+}
+
+test "a swapped ring must still be closed" {
+  expect kinds(geometry("Polygon", "[[[1, 91], [2, 91], [2, 92], [1, 92]]]"))
+    == [:swapped, :unclosed_ring]
+}
