@@ -1,9 +1,9 @@
 // Checks a geometry's "coordinates" (RFC 7946, section 3.1).
-import ./globe { read_angle }
+import ./globe { Point, point_at, read_angle }
 import ./order { Fault, judge }
 import ./position { Position }
 import ./problem { Kind, Problem, wrong_value }
-import ./ring { closure_problem }
+import ./ring { Role, closure_problem, direction_problem }
 import ./syntax { Value }
 
 // `depth` is how many arrays enclose each number.
@@ -19,8 +19,9 @@ pub table Shape | depth: Int | example: Str {
 const min_line_positions = 2
 const min_ring_positions = 4
 
-// A position, and what's wrong with where it is.
-data Vertex { position: Position, fault: Fault? }
+// A position, and what's wrong with where it is. `point` is none if it's swapped or out of range,
+// so that one mistake doesn't lead to false reports about the shape.
+data Vertex { position: Position, fault: Fault?, point: Point? }
 
 type Checker { problems: List<Problem> = [] }
 
@@ -66,10 +67,12 @@ fn Checker.check_line(edit self, line: Value) {
 
 fn Checker.check_polygon(edit self, polygon: Value) {
   rings = @read_array(polygon, "a polygon") else return
-  for ring in rings { @check_ring(ring) }
+  for index, ring in rings {
+    @check_ring(ring, if index == 0 { :outer } else { :hole })
+  }
 }
 
-fn Checker.check_ring(edit self, ring: Value) {
+fn Checker.check_ring(edit self, ring: Value, role: Role) {
   items = @read_array(ring, "a ring") else return
   @check_length(ring, "a ring", items.size, min_ring_positions)
   vertices = @check_positions(items)
@@ -77,6 +80,11 @@ fn Checker.check_ring(edit self, ring: Value) {
   // An end that can't be read is an error already.
   if vertices.first() is some(some(first)) and vertices.last() is some(some(last)) {
     if closure_problem(first.position, last.position) is some(problem) { @problems.push(problem) }
+  }
+
+  points = vertices.filter_map(vertex => vertex?.point)
+  if points.size == items.size and points.size >= min_ring_positions {
+    if direction_problem(ring.offset, role, points) is some(problem) { @problems.push(problem) }
   }
 }
 
@@ -106,8 +114,8 @@ fn Checker.read_vertex(edit self, value: Value) -> Vertex? {
   from value
 
   position = try @read_position(value)
-  fault = judge(read_angle(position.numbers[0]), read_angle(position.numbers[1]))
-  Vertex { position, fault }
+  (first, second) = (read_angle(position.numbers[0]), read_angle(position.numbers[1]))
+  Vertex { position, fault: judge(first, second), point: point_at(first, second) }
 }
 
 fn Checker.read_position(edit self, value: Value) -> Position? {

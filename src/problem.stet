@@ -22,6 +22,8 @@ pub table Kind       | severity: Severity {
   ring_ends_spelling | :warning
   swapped            | :error
   out_of_range       | :error
+  backward_ring      | :warning
+  flat_ring          | :warning
 }
 
 // `offset` is where the value at fault begins, in bytes from the start of the text. `feature`

@@ -1,7 +1,12 @@
 // The rules for a polygon's rings (RFC 7946, section 3.1.6).
+import ./globe { Point }
 import ./number { is_same_value }
 import ./position { Position }
 import ./problem { Problem }
+import ./winding { twice_area, winding_of }
+
+// A polygon's first ring is its outer one, and the rest are holes.
+pub type Role = outer | hole
 
 spec fn has_gap(first: Position, last: Position) -> Bool {
   first.numbers.size != last.numbers.size
@@ -32,4 +37,27 @@ fn is_same_position(a: Position, b: Position) -> Bool {
   }
 
   true
+}
+
+// `offset` is where the ring begins.
+pub fn direction_problem(offset: Size, role: Role, points: [Point]) -> Problem? {
+  claim (result is some(found) and found.kind is :backward_ring)
+    == if role is :outer { twice_area(points) < 0 } else { twice_area(points) > 0 }
+  claim if result is some(found) { found.kind.severity is :warning }
+
+  match (role, winding_of(points)) {
+    (:outer, :counterclockwise) | (:hole, :clockwise) => none
+    (:outer, :clockwise) => {
+      message = "the outer ring runs clockwise, but should run counterclockwise"
+      Problem { offset, kind: :backward_ring, message }
+    }
+    (:hole, :counterclockwise) => {
+      message = "this hole runs counterclockwise, but should run clockwise"
+      Problem { offset, kind: :backward_ring, message }
+    }
+    (_, :flat) => {
+      message = "the ring has no direction: it encloses no area, or crosses itself"
+      Problem { offset, kind: :flat_ring, message }
+    }
+  }
 }

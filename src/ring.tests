@@ -36,3 +36,43 @@ test "another problem in the ring doesn't hide that it's unclosed" {
 }
 
 test "a line needn't be closed" { expect kinds(geometry("LineString", open_hole)) == [] }
+
+const backward_outer = "[[0, 0], [0, 9], [9, 9], [9, 0], [0, 0]]"
+const hole = "[[1, 1], [1, 2], [2, 2], [2, 1], [1, 1]]"
+const backward_hole = "[[1, 1], [2, 1], [2, 2], [1, 2], [1, 1]]"
+
+test "the outer ring runs counterclockwise, and holes clockwise" {
+  expect kinds(polygon("{outer}, {hole}, {hole}")) == []
+  expect messages(polygon("{backward_outer}, {hole}, {backward_hole}")) == """
+    37: the outer ring runs clockwise, but should run counterclockwise
+    121: this hole runs counterclockwise, but should run clockwise
+    """
+}
+
+test "each part of a MultiPolygon has its own outer ring" {
+  expect kinds(geometry("MultiPolygon", "[[{outer}, {hole}], [{outer}]]")) == []
+  expect kinds(geometry("MultiPolygon", "[[{outer}], [{backward_outer}]]")) == [:backward_ring]
+}
+
+test "a ring that's both backward and unclosed gets both reports" {
+  expect kinds(polygon(open_hole)) == [:backward_ring, :unclosed_ring]
+}
+
+test "a ring that starts with a right turn can still be counterclockwise" {
+  expect kinds(polygon("[[4, 2], [2, 2], [2, 4], [0, 4], [0, 0], [4, 0], [4, 2]]")) == []
+}
+
+test "a tiny ring far from the origin has the right direction" {
+  (a, b, c) = ("[179.9, 89.9]", "[179.900000000001, 89.9]", "[179.9, 89.900000000001]")
+  expect kinds(polygon("[{a}, {b}, {c}, {a}]")) == []
+  expect kinds(polygon("[{a}, {c}, {b}, {a}]")) == [:backward_ring]
+}
+
+test "a ring with no area is neither forward nor backward" {
+  expect kinds(polygon("[[0.1, 0.3], [0.2, 0.6], [0.7, 2.1], [0.1, 0.3]]")) == [:flat_ring]
+  expect kinds(polygon("[[0, 0], [1, 1], [1, 0], [0, 1], [0, 0]]")) == [:flat_ring]
+}
+
+test "swapping mirrors a ring, so a swapped ring isn't also called backward" {
+  expect kinds(polygon("[[47, -122], [47, -121], [48, -121], [47, -122]]")) == [:swapped]
+}
