@@ -25,5 +25,7 @@
 - A ring's ends are compared as exact decimals, with their altitudes. `1.0` equals `1`, but gets a
   warning, since the RFC says that the ends should be written alike.
 - Every other check rounds coordinates to 12 decimal places, so `180.00000000000006` is in range.
-- A ring's direction isn't judged while it's too short, or has a position that's malformed, swapped
-  or out of range. An unclosed ring is judged as if a straight edge closed it.
+- A ring's direction isn't judged while it's too short, has an unsplit crossing, or has a position
+  that's malformed, swapped or out of range. An unclosed ring is judged as if a straight edge
+  closed it.
+- An unsplit crossing is an edge that spans more than 180° of longitude, unless it runs along a pole.

@@ -1,4 +1,5 @@
 // Checks a geometry's "coordinates" (RFC 7946, section 3.1).
+import ./antimeridian { is_stretched, stretched_edge }
 import ./globe { Point, point_at, read_angle }
 import ./order { Fault, judge }
 import ./position { Position }
@@ -62,7 +63,7 @@ fn uniform_depth(value: Value) -> Int? {
 fn Checker.check_line(edit self, line: Value) {
   items = @read_array(line, "a line") else return
   @check_length(line, "a line", items.size, min_line_positions)
-  _ = @check_positions(items)
+  _ = @check_edges(@check_positions(items))
 }
 
 fn Checker.check_polygon(edit self, polygon: Value) {
@@ -82,10 +83,26 @@ fn Checker.check_ring(edit self, ring: Value, role: Role) {
     if closure_problem(first.position, last.position) is some(problem) { @problems.push(problem) }
   }
 
+  // Stretched around the globe, a ring runs the opposite way to the one that its author meant.
+  has_sound_edges = @check_edges(vertices)
   points = vertices.filter_map(vertex => vertex?.point)
-  if points.size == items.size and points.size >= min_ring_positions {
+  if has_sound_edges and points.size == items.size and points.size >= min_ring_positions {
     if direction_problem(ring.offset, role, points) is some(problem) { @problems.push(problem) }
   }
+}
+
+// Returns false if any edge is stretched around the globe.
+fn Checker.check_edges(edit self, vertices: [Vertex?]) -> Bool {
+  var is_sound = true
+  for i in 1..vertices.size {
+    (some(start), some(end)) = (vertices[i - 1], vertices[i]) else continue
+    if start.point is some(a) and end.point is some(b) and is_stretched(a, b) {
+      @problems.push(stretched_edge(start.position, end.position))
+      is_sound = false
+    }
+  }
+
+  is_sound
 }
 
 fn Checker.check_length(edit self, value: Value, subject: Str, count: Int, minimum: Int) {

@@ -24,6 +24,7 @@ pub table Kind       | severity: Severity {
   out_of_range       | :error
   backward_ring      | :warning
   flat_ring          | :warning
+  unsplit_crossing   | :warning
 }
 
 // `offset` is where the value at fault begins, in bytes from the start of the text. `feature`
