@@ -29,3 +29,5 @@
   that's malformed, swapped or out of range. An unclosed ring is judged as if a straight edge
   closed it.
 - An unsplit crossing is an edge that spans more than 180° of longitude, unless it runs along a pole.
+- Bounds that cross the antimeridian and cover over half the globe are used as given, with a note on
+  standard error, since west and east were probably mixed up.

@@ -1,5 +1,6 @@
 // Checks a geometry's "coordinates" (RFC 7946, section 3.1).
 import ./antimeridian { is_stretched, stretched_edge }
+import ./bounds { Bounds }
 import ./globe { Point, point_at, read_angle }
 import ./order { Fault, judge }
 import ./position { Position }
@@ -24,10 +25,10 @@ const min_ring_positions = 4
 // so that one mistake doesn't lead to false reports about the shape.
 data Vertex { position: Position, fault: Fault?, point: Point? }
 
-type Checker { problems: List<Problem> = [] }
+type Checker { park: Bounds?, problems: List<Problem> = [] }
 
-pub fn check(coordinates: Value, shape: Shape) -> List<Problem> {
-  var checker = Checker {}
+pub fn check(coordinates: Value, shape: Shape, park: Bounds?) -> List<Problem> {
+  var checker = Checker { park }
   checker.check_shape(coordinates, shape)
   checker.problems
 }
@@ -132,7 +133,9 @@ fn Checker.read_vertex(edit self, value: Value) -> Vertex? {
 
   position = try @read_position(value)
   (first, second) = (read_angle(position.numbers[0]), read_angle(position.numbers[1]))
-  Vertex { position, fault: judge(first, second), point: point_at(first, second) }
+  fault = judge(first, second, @park)
+  point = if fault?.kind == :swapped { none } else { point_at(first, second) }
+  Vertex { position, fault, point }
 }
 
 fn Checker.read_position(edit self, value: Value) -> Position? {

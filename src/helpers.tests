@@ -1,4 +1,5 @@
 // Builds small maps, and reads their reports.
+import ./bounds { Bounds }
 import ./problem { Kind }
 import ./validate { validate }
 
@@ -14,7 +15,9 @@ pub fn collection(features: [Text]) -> Text {
   "\{\"type\": \"FeatureCollection\", \"features\": [\n{features.join(",\n")}\n]}"
 }
 
-pub fn kinds(map: Str) -> List<Kind> { validate(map).findings.map(found => found.problem.kind) }
+pub fn kinds(map: Str, park: Bounds? = none) -> List<Kind> {
+  validate(map, park).findings.map(found => found.problem.kind)
+}
 
 // One line for each problem, with its column.
 pub fn messages(map: Str) -> Text {

@@ -1,16 +1,22 @@
-// parkcheck [FILE]...
+// parkcheck [--bounds W,S,E,N] [FILE]...
 //
 // Reads each map, and prints its report. Only this module touches the outside world.
 import cli
 import io
+import system
+import ./bounds { Bounds }
+import ./globe { degree }
 import ./validate { validate }
 
 // Checks GeoJSON maps (RFC 7946), and reports each problem and where it is. With no FILE, or with
 // -, it reads standard input. It exits with 1 if a map has an error, and with 2 if one can't be
 // read.
-data Options { files: List<cli.FileOrDash> }
+data Options {
+  files: List<cli.FileOrDash>,
+  bounds: Text?,  // the park's west, south, east and north edges, in degrees
+}
 
-Options is cli.Cli { files as "FILE" }
+Options is cli.Cli { files as "FILE", bounds as "--bounds W,S,E,N" }
 
 // A run exits with the highest code of any of its files.
 table Outcome | exit_code: u8 {
@@ -21,13 +27,13 @@ table Outcome | exit_code: u8 {
 }
 
 // Reads standard input if there's no file.
-fn check_file(file: cli.File?) -> Outcome {
+fn check_file(file: cli.File?, park: Bounds?) -> Outcome {
   bytes = io.reader_or_stdin(file?.path()).read_all() catch e {
     Log.line("parkcheck: {e}")
     return :unreadable
   }
 
-  report = validate(bytes)
+  report = validate(bytes, park)
   name = file?.text() else "<stdin>"
   io.with_stdout(add => report.each_line(name, line => add("{line}\n"))) catch e {
     Log.line("parkcheck: the report is incomplete: {e}")
@@ -37,12 +43,27 @@ fn check_file(file: cli.File?) -> Outcome {
   if report.passes() { :passed } else { :failed }
 }
 
+fn read_park(option: Str?) -> Bounds? {
+  numbers = (try option).split(',').map(number => number.trim())
+  park = Bounds.from_numbers(numbers) catch e {
+    fail cli.invalid("parkcheck", "--bounds {system.unquoted_line(e.message)}")
+  }
+
+  // Such bounds are legal, but would let almost any longitude pass.
+  if park.crosses_antimeridian() and park.width() > 180 * degree {
+    Log.line("parkcheck: --bounds covers over half the globe, so check that west comes before east")
+  }
+
+  park
+}
+
 fn main() -> u8 {
   options = cli.read<Options>("parkcheck") catch e { return cli.report(e) }
-  if options.files.is_empty() { return check_file(none).exit_code }
+  park = read_park(options.bounds) catch e { return cli.report(e) }
+  if options.files.is_empty() { return check_file(none, park).exit_code }
   var exit_code: u8 = 0
   for file in options.files {
-    exit_code = max(exit_code, check_file(file.file()).exit_code)
+    exit_code = max(exit_code, check_file(file.file(), park).exit_code)
   }
 
   exit_code

@@ -61,6 +61,43 @@ test "text that isn't UTF-8 is an error at its first bad byte" with scenarios {
   })
 }
 
+test "--bounds gives the park's edges" with scenarios {
+  with_tool(() => {
+    expect run_command("--bounds -123,47,-122,48 good") == CommandResult { stdout: good_report }
+    stdout = """
+      <stdin>:1:34: error: [51.5, -0.1] looks swapped: it's in the park only when reversed, and longitude goes first [swapped]
+          at coordinates
+      <stdin>: failed: 0 features, 1 error, 0 warnings
+
+      """
+    expect run_command("--bounds=-1,51,1,52", input: good.replace("-122.3, 47.6", "51.5, -0.1"))
+      == CommandResult { exit_code: 1, stdout }
+  })
+}
+
+table WrongBounds | edges: Str        | reason: Str {
+  too_few         | "1,2,3"           | "must be four numbers"
+  too_many        | "1,2,3,4,5,6"     | "must be four numbers"
+  word            | "1,2,nan,4"       | "must have longitudes"
+  latitude_first  | "47,-123,48,-122" | "must have longitudes"
+  upside_down     | "1,4,3,2"         | "must not have its south above its north"
+}
+
+test "bounds that make no sense stop the run" (wrong: WrongBounds) with scenarios {
+  with_tool(() => {
+    result = run_command("--bounds {wrong.edges} good")
+    expect result.exit_code == 2 and result.stdout == ""
+    expect result.stderr.contains("--bounds {wrong.reason}")
+  })
+}
+
+test "bounds whose west and east seem to be mixed up get a note" with scenarios {
+  with_tool(() => {
+    expect run_command("--bounds -122,47,-123,48 good").stderr.contains("over half the globe")
+    expect run_command("--bounds 179,47,-122,48 good") == CommandResult { stdout: good_report }
+  })
+}
+
 test "the command line is explained" with scenarios {
   with_tool(() => {
     expect run_command("--help").stdout.contains("usage: parkcheck")

@@ -1,4 +1,5 @@
 // Checks GeoJSON's objects and their members (RFC 7946, sections 3 and 7).
+import ./bounds { Bounds }
 import ./coordinates { Shape }
 import ./problem { Kind, Problem, excerpt, wrong_value }
 import ./syntax { Member, Value }
@@ -38,10 +39,10 @@ fn is_defined(name: Str) -> Bool { name is "type" | "id" | "bbox" or owner_of(na
 
 pub data Checked { problems: List<Problem>, feature_count: Int }
 
-type Checker { problems: List<Problem> = [], feature_count: Int = 0 }
+type Checker { park: Bounds?, problems: List<Problem> = [], feature_count: Int = 0 }
 
-pub fn check(root: Value) -> Checked {
-  var checker = Checker {}
+pub fn check(root: Value, park: Bounds?) -> Checked {
+  var checker = Checker { park }
   if checker.check_object(root, :top) is some(:feature) {
     checker.finish_feature(root, number: 1, first_problem: 0)
   }
@@ -177,7 +178,7 @@ fn Checker.check_feature(edit self, feature: Value) {
 
 fn Checker.check_coordinates(edit self, geometry: Value, shape: Shape) {
   value = @required(geometry, "coordinates") else return
-  @problems.append(coordinates.check(value, shape))
+  @problems.append(coordinates.check(value, shape, @park))
 }
 
 // Reports the member if it's missing.

@@ -25,6 +25,7 @@ pub table Kind       | severity: Severity {
   backward_ring      | :warning
   flat_ring          | :warning
   unsplit_crossing   | :warning
+  outside_park       | :warning
 }
 
 // `offset` is where the value at fault begins, in bytes from the start of the text. `feature`

@@ -1,4 +1,5 @@
 // Takes a file's bytes to its report. Nothing from here down uses a port.
+import ./bounds { Bounds }
 import ./objects
 import ./problem { Problem }
 import ./report { Report, locate }
@@ -6,7 +7,7 @@ import ./syntax
 
 const byte_order_mark: [u8; 3] = [0xef, 0xbb, 0xbf]
 
-pub fn validate(file: [u8]) -> Report {
+pub fn validate(file: [u8], park: Bounds? = none) -> Report {
   var problems = List<Problem>()
 
   // Editors don't show the mark, so columns are counted from after it.
@@ -21,7 +22,7 @@ pub fn validate(file: [u8]) -> Report {
     return Report { findings: locate(problems, bytes, none), feature_count: 0 }
   }
 
-  checked = objects.check(root)
+  checked = objects.check(root, park)
   problems.append(checked.problems)
   Report { findings: locate(problems, bytes, root), feature_count: checked.feature_count }
 }

@@ -1,0 +1,54 @@
+// A box on the globe, written as RFC 7946 writes a bbox (section 5).
+import ./globe { Angle, Latitude, Point, degree, point_at, read_angle }
+
+// It runs east from `west` to `east`, so if `west` is the greater, it crosses the antimeridian.
+pub data Bounds { west: Angle, south: Latitude, east: Angle, north: Latitude } where south <= north
+
+pub table BadBounds | message: Str {
+  wrong_count       | "must be four numbers: west, south, east and north"
+  bad_corner        | "must have longitudes from -180 to 180, each before a latitude from -90 to 90"
+  upside_down       | "must not have its south above its north"
+}
+
+// Takes degrees as they were written.
+pub fn Bounds.from_numbers(numbers: [Str]) -> Bounds {
+  [west, south, east, north] = numbers else fail BadBounds.wrong_count
+  low = point_at(read_angle(west), read_angle(south)) else fail BadBounds.bad_corner
+  high = point_at(read_angle(east), read_angle(north)) else fail BadBounds.bad_corner
+  if low.latitude > high.latitude { fail BadBounds.upside_down }
+  Bounds { west: low.longitude, south: low.latitude, east: high.longitude, north: high.latitude }
+}
+
+pub fn Bounds.crosses_antimeridian(self) -> Bool { @west > @east }
+
+pub fn Bounds.width(self) -> Int {
+  claim 0 <= result <= 360 * degree
+
+  @east - @west + if @crosses_antimeridian() { 360 * degree } else { 0 }
+}
+
+// The edges count as inside.
+pub fn Bounds.contains(self, point: Point) -> Bool {
+  // Walking east from the west edge, you reach the point no later than the east edge.
+  claim result
+    == (@south <= point.latitude <= @north
+      and (point.longitude - @west).floor_mod(360 * degree) <= @width())
+
+  // A box across the antimeridian holds its own two sides, and none of the globe between them.
+  claim if @west > @east and @south <= point.latitude <= @north {
+    result == not (@east < point.longitude < @west)
+  }
+
+  // 180 and -180 are the same line.
+  is_on_antimeridian = point.longitude.abs() == 180 * degree
+  @south <= point.latitude <= @north
+    and (@spans(point.longitude) or (is_on_antimeridian and @spans(-point.longitude)))
+}
+
+fn Bounds.spans(self, longitude: Angle) -> Bool {
+  if @crosses_antimeridian() {
+    longitude >= @west or longitude <= @east
+  } else {
+    @west <= longitude <= @east
+  }
+}
