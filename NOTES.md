@@ -31,3 +31,4 @@
 - An unsplit crossing is an edge that spans more than 180° of longitude, unless it runs along a pole.
 - Bounds that cross the antimeridian and cover over half the globe are used as given, with a note on
   standard error, since west and east were probably mixed up.
+- A bbox may be larger than it needs to be, even one from -180 to 180 on a split feature.

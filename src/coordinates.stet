@@ -25,12 +25,15 @@ const min_ring_positions = 4
 // so that one mistake doesn't lead to false reports about the shape.
 data Vertex { position: Position, fault: Fault?, point: Point? }
 
-type Checker { park: Bounds?, problems: List<Problem> = [] }
+// `points` leaves out the positions that are swapped or out of range.
+pub data Checked { problems: List<Problem>, points: List<Point> }
 
-pub fn check(coordinates: Value, shape: Shape, park: Bounds?) -> List<Problem> {
+type Checker { park: Bounds?, problems: List<Problem> = [], points: List<Point> = [] }
+
+pub fn check(coordinates: Value, shape: Shape, park: Bounds?) -> Checked {
   var checker = Checker { park }
   checker.check_shape(coordinates, shape)
-  checker.problems
+  Checked { problems: checker.problems, points: checker.points }
 }
 
 fn Checker.check_shape(edit self, coordinates: Value, shape: Shape) {
@@ -135,6 +138,7 @@ fn Checker.read_vertex(edit self, value: Value) -> Vertex? {
   (first, second) = (read_angle(position.numbers[0]), read_angle(position.numbers[1]))
   fault = judge(first, second, @park)
   point = if fault?.kind == :swapped { none } else { point_at(first, second) }
+  if point is some(placed) { @points.push(placed) }
   Vertex { position, fault, point }
 }
 

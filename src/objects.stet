@@ -1,6 +1,8 @@
 // Checks GeoJSON's objects and their members (RFC 7946, sections 3 and 7).
+import ./bbox { bbox_problem }
 import ./bounds { Bounds }
 import ./coordinates { Shape }
+import ./globe { Point }
 import ./problem { Kind, Problem, excerpt, wrong_value }
 import ./syntax { Member, Value }
 
@@ -39,7 +41,12 @@ fn is_defined(name: Str) -> Bool { name is "type" | "id" | "bbox" or owner_of(na
 
 pub data Checked { problems: List<Problem>, feature_count: Int }
 
-type Checker { park: Bounds?, problems: List<Problem> = [], feature_count: Int = 0 }
+type Checker {
+  park: Bounds?,
+  problems: List<Problem> = [],
+  feature_count: Int = 0,
+  points: List<Point> = [],  // all so far, so that each object's are the last when it's finished
+}
 
 pub fn check(root: Value, park: Bounds?) -> Checked {
   var checker = Checker { park }
@@ -59,6 +66,7 @@ fn Checker.check_object(edit self, object: Value, slot: Slot) -> ObjectType? {
 
   object_type = try @read_type(object, slot)
   @check_names(members, object_type)
+  first_point = @points.size
   match object_type {
     :feature_collection => @check_collection(object, "features", :feature)
     :geometry_collection => @check_collection(object, "geometries", :collected_geometry)
@@ -69,6 +77,10 @@ fn Checker.check_object(edit self, object: Value, slot: Slot) -> ObjectType? {
     :multi_line_string => @check_coordinates(object, :lines)
     :polygon => @check_coordinates(object, :polygon)
     :multi_polygon => @check_coordinates(object, :polygons)
+  }
+
+  if object.get("bbox") is some(bbox) {
+    if bbox_problem(bbox, @points[first_point..]) is some(problem) { @problems.push(problem) }
   }
 
   object_type
@@ -178,7 +190,9 @@ fn Checker.check_feature(edit self, feature: Value) {
 
 fn Checker.check_coordinates(edit self, geometry: Value, shape: Shape) {
   value = @required(geometry, "coordinates") else return
-  @problems.append(coordinates.check(value, shape, @park))
+  checked = coordinates.check(value, shape, @park)
+  @problems.append(checked.problems)
+  @points.append(checked.points)
 }
 
 // Reports the member if it's missing.

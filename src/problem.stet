@@ -26,6 +26,8 @@ pub table Kind       | severity: Severity {
   flat_ring          | :warning
   unsplit_crossing   | :warning
   outside_park       | :warning
+  bad_bbox           | :error
+  bbox_too_small     | :warning
 }
 
 // `offset` is where the value at fault begins, in bytes from the start of the text. `feature`
