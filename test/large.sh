@@ -1,0 +1,29 @@
+#!/bin/sh
+# Runs large maps through the built program. Each is all on one line, as exports often are, so work
+# that grew with the square of the size would not finish.
+set -eu
+
+# 100,000 features, each with a backward ring.
+awk 'BEGIN {
+  printf "{\"type\":\"FeatureCollection\",\"features\":["
+  for (i = 1; i <= 100000; i++) {
+    printf "%s{\"type\":\"Feature\",\"id\":%d,\"properties\":{},", (i > 1 ? "," : ""), i
+    printf "\"geometry\":{\"type\":\"Polygon\",\"coordinates\":[[[0,0],[0,1],[1,1],[0,0]]]}}"
+  }
+  printf "]}"
+}' > many
+"$PROGRAM" many > out
+grep -qF 'feature 100000 (id 100000): the outer ring runs clockwise' out
+grep -qxF 'many: passed: 100,000 features, 0 errors, 100,000 warnings' out
+
+# One counterclockwise ring of a million positions, whose last is a little off.
+awk 'BEGIN {
+  printf "{\"type\":\"Polygon\",\"coordinates\":[["
+  for (i = 0; i < 1000000; i++) printf "[10.%06d,50],", i
+  printf "[10.5,51],[10.000000,50.000000000000000001]]]}"
+}' > long
+code=0
+"$PROGRAM" long > out || code=$?
+[ "$code" = 1 ]
+grep -qxF '    at coordinates[0][1000001]' out
+grep -qxF 'long: failed: 0 features, 1 error, 0 warnings' out
