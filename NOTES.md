@@ -32,3 +32,4 @@
 - Bounds that cross the antimeridian and cover over half the globe are used as given, with a note on
   standard error, since west and east were probably mixed up.
 - A bbox may be larger than it needs to be, even one from -180 to 180 on a split feature.
+- A geometry whose coordinates are `[]` is accepted, as the RFC allows.
