@@ -18,5 +18,8 @@ pub fn read_angle(written: Str) -> Angle? {
 
 // Returns none if there's no such place.
 pub fn point_at(longitude: Angle?, latitude: Angle?) -> Point? {
+  // The claims about swaps rely on this function, so it mustn't mix the two up itself.
+  claim if result is some(point) { longitude == point.longitude and latitude == point.latitude }
+
   Point { longitude: try longitude, latitude: try Latitude.of(try latitude) }
 }
