@@ -1,5 +1,6 @@
 // These tests run the real main on a simulated machine.
 import server/scenarios { CommandResult, run_command, start_command, write_file }
+import ./planted { Plan }
 
 const good = `{"type": "Point", "coordinates": [-122.3, 47.6]}`
 const good_report = "good: passed: 0 features, 0 errors, 0 warnings\n"
@@ -34,6 +35,34 @@ test "every file is checked, and the worst decides the exit code" with scenarios
       stdout: cut_report + good_report,
       stderr: "parkcheck: \"lost\": no such file or folder\n",
     }
+  })
+}
+
+test "each planted mistake is printed, and only an error gives exit code 1" (plan: Plan)
+    with scenarios {
+  map = plan.write()
+  with_tool(() => {
+    write_file("map", map.text)
+    result = run_command(if map.bounds is some(edges) { "--bounds {edges} map" } else { "map" })
+    expect result.exit_code == (if map.passes() { 0 } else { 1 }) and result.stderr == ""
+
+    var lines = result.stdout.lines().reversed()
+    for mistake in map.mistakes {
+      severity = if mistake.is_error() { "error" } else { "warning" }
+      feature = mistake.feature.map(label => "{label}: ") else ""
+      headline = lines.pop() else ""
+      expect headline.starts_with("map:{mistake.line}:{mistake.column}: {severity}: {feature}")
+      expect headline.ends_with(" [{mistake.kind.code()}]")
+      expect lines.pop() == "    at {mistake.path}"
+    }
+
+    errors = map.mistakes.count(mistake => mistake.is_error())
+    counts = [
+      map.feature_count.with_noun("feature"),
+      errors.with_noun("error"),
+      (map.mistakes.size - errors).with_noun("warning"),
+    ]
+    expect lines == ["map: {if map.passes() { "passed" } else { "failed" }}: {counts.join(", ")}"]
   })
 }
 

@@ -1,6 +1,7 @@
 // Whole maps. Each is built with known mistakes, so the right report is known without the code.
 import tasks
 import ./helpers { collection, feature, geometry }
+import ./planted { Mistake, Park, Plan }
 import ./problem { Kind }
 
 // A rectangle's edges. All are in a park that crosses the antimeridian, and two of them touch it.
@@ -63,6 +64,30 @@ test "every mistake is reported, in its own feature, and nothing else is" (
     == expected
   expect report.feature_count == features.size
   expect report.passes() == expected.all(mistake => mistake.0 is :backward_ring)
+}
+
+fn expect_planted_report(plan: Plan) {
+  map = plan.write()
+  report = validate(map.text, map.bounds.map(edges => Bounds.from_numbers(edges.split(',').list())))
+  found = report.findings.map(finding => Mistake {
+    kind: finding.problem.kind,
+    feature: finding.problem.feature,
+    line: finding.line,
+    column: finding.column,
+    path: finding.path,
+  })
+
+  expect found == map.mistakes
+  expect report.feature_count == map.feature_count
+  expect report.passes() == map.passes()
+}
+
+test "in a map of any shape, each mistake has its feature, line, column and path" (plan: Plan) {
+  expect_planted_report(plan)
+}
+
+test "a part of any shape is checked, however many come before it" {
+  expect_planted_report(Plan.crowded(each(Park.all), knows_park: each(false, true)))
 }
 
 const sample: [u8] = embed "../examples/park.geojson"
