@@ -1,28 +1,127 @@
-// Compares JSON numbers exactly. As floats, two that differ in a late digit would seem equal.
+// Reads decimal numbers exactly. As floats, two that differ in a late digit would seem equal.
+part proofs/number
+
 import big
 
-// The value 0.digits × 10^exponent, with no zero at either end of `digits`.
-data NonZero { is_negative: Bool, digits: Text, exponent: big.Integer }
+const decimal_digits = ascii_set("0123456789")
+const exponent_marks = ascii_set("eE")
 
-// Both must be JSON numbers. 1.50 is the same as 15e-1, and 0 is the same as -0.
-pub fn is_same_value(a: Str, b: Str) -> Bool { a == b or normalize(a) == normalize(b) }
+// The number coefficient × 10^exponent.
+pub spec data Exact { coefficient: Int, exponent: Int }
 
-// Returns none for zero.
-fn normalize(written: Str) -> NonZero? {
-  (mantissa, power) = written.trim_prefix("-").cut_in(exponent_marks)
-  (whole, fraction) = mantissa.cut('.')
-  all_digits = whole + (fraction else "")
-  significant = all_digits.trim_start_chars("0")
-  if significant.is_empty() { return none }
+// What text such as -12.50e3 means. This takes every JSON number, and also forms such as +.5, which
+// someone may type for --bounds.
+pub spec fn value_of(written: [u8]) -> Exact? {
+  opaque
 
-  leading_zeros = all_digits.size - significant.size
-  exponent = big.Integer.parse_decimal(power else "0", max_digits: written.size)
-    else panic("a JSON number's exponent is an integer")
-  NonZero {
-    is_negative: written.starts_with("-"),
-    digits: significant.trim_end_chars("0"),
-    exponent: exponent.add_int(whole.size - leading_zeros),
+  unsigned = written[Int(written.starts_with("-") or written.starts_with("+"))..]
+  mark = unsigned.find_in(exponent_marks) else unsigned.size
+  power = if mark == unsigned.size { 0 } else { try parsed_int(unsigned[mark + 1..]) }
+  (whole, after_point) = unsigned[..mark].cut('.')
+  fraction = after_point else []
+  if whole.size + fraction.size == 0 or not (are_digits(whole) and are_digits(fraction)) {
+    return none
+  }
+
+  magnitude = value_of_digits(whole + fraction, 10)
+  Exact {
+    coefficient: if written.starts_with("-") { -magnitude } else { magnitude },
+    exponent: power - fraction.size,
   }
 }
 
-const exponent_marks = ascii_set("eE")
+spec fn are_digits(text: [u8]) -> Bool {
+  every c in text { '0' <= c <= '9' }
+}
+
+// pow10 is 1 for a negative power, so this scales just the one with the greater exponent.
+pub spec fn Exact.equals(self, other: Exact) -> Bool {
+  @coefficient * pow10(@exponent - other.exponent)
+    == other.coefficient * pow10(other.exponent - @exponent)
+}
+
+pub spec fn have_same_value(a: [u8], b: [u8]) -> Bool {
+  a == b or (value_of(a) is some(x) and value_of(b) is some(y) and x.equals(y))
+}
+
+// The digits of a number, as they're written. `power` is empty if there's no exponent.
+data Numeral { is_negative: Bool, whole: Str, fraction: Str, is_power_negative: Bool, power: Str }
+
+spec fn Numeral.is_valid(self) -> Bool {
+  are_digits(@whole) and are_digits(@fraction) and are_digits(@power)
+}
+
+spec fn Numeral.value(self) -> Exact {
+  Exact {
+    coefficient: signed(@is_negative, value_of_digits(@whole.bytes + @fraction.bytes, 10)),
+    exponent: signed(@is_power_negative, value_of_digits(@power, 10)) - @fraction.size,
+  }
+}
+
+spec fn signed(is_negative: Bool, magnitude: Int) -> Int {
+  if is_negative { -magnitude } else { magnitude }
+}
+
+fn Numeral.read(written: Str) -> Numeral? {
+  claim (result is none) == (value_of(written) is none)
+  claim if result is some(numeral) { numeral.is_valid() and value_of(written) == numeral.value() }
+
+  proof unfold value_of(written)
+  (is_negative, unsigned) = cut_sign(written)
+  (mantissa, exponent) = unsigned.cut_in(exponent_marks)
+  (is_power_negative, power) = cut_sign(exponent else "")
+  (whole, after_point) = mantissa.cut('.')
+  fraction = after_point else ""
+  if whole.is_empty() and fraction.is_empty() { return none }
+  if exponent is not none and power.is_empty() { return none }
+  if not (is_all_digits(whole) and is_all_digits(fraction) and is_all_digits(power)) { return none }
+  Numeral { is_negative, whole, fraction, is_power_negative, power }
+}
+
+fn cut_sign(text: Str) -> (Bool, Str) {
+  is_negative = text.starts_with("-")
+  (is_negative, if is_negative or text.starts_with("+") { text[1..] } else { text })
+}
+
+fn is_all_digits(text: Str) -> Bool {
+  claim result == are_digits(text)
+
+  text.bytes.skip(0, decimal_digits) == text.size
+}
+
+// 1.50 is the same as 15e-1, and 0 is the same as -0.
+pub fn is_same_value(a: Str, b: Str) -> Bool {
+  claim result == have_same_value(a, b)
+
+  if a == b { return true }
+  (some(x), some(y)) = (Numeral.read(a), Numeral.read(b)) else return false
+  (first, second) = (x.normalize(), y.normalize())
+  proof normal_forms_are_unique(x.value(), first, y.value(), second)
+  first == second
+}
+
+// The value digits × 10^exponent, with no zero at either end of `digits`.
+data NonZero { is_negative: Bool, digits: Text, exponent: big.Integer }
+
+// Returns none for zero.
+fn Numeral.normalize(self) -> NonZero? {
+  proved require @is_valid()
+  claim is_normal_form(result, @value())
+
+  all_digits = @whole + @fraction
+  significant = all_digits.trim_start_chars("0")
+  proof leading_zeros_add_nothing(all_digits, all_digits.size - significant.size)
+  if significant.is_empty() { return none }
+
+  digits = significant.trim_end_chars("0")
+  proof trailing_zeros_scale(significant, digits.size)
+  magnitude = big.Nat.parse_decimal(if @power.is_empty() { "0" } else { @power }, @power.size + 1)
+    else panic("a numeral's power has only digits")
+  power = big.Integer.from_sign_and_magnitude(@is_power_negative, magnitude)
+  trailing_zeros = significant.size - digits.size
+  NonZero {
+    is_negative: @is_negative,
+    digits,
+    exponent: power.add_int(trailing_zeros - @fraction.size),
+  }
+}

@@ -27,3 +27,8 @@ test "it agrees with integer arithmetic" (a: Spelled, b: Spelled) {
   expect is_same_value(a.written(), b.written()) == (a.scaled() == b.scaled())
   expect is_same_value(a.written(), "{a.scaled()}e-5")
 }
+
+test "what isn't a number equals only itself" {
+  text = each("", "-", ".", "e1", "1e", "1e+", "1.-0", "1.0.0", "1e0e0", "1 ", "--1")
+  expect is_same_value(text, text) and not is_same_value(text, each("0", "1"))
+}

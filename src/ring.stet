@@ -1,6 +1,6 @@
 // The rules for a polygon's rings (RFC 7946, section 3.1.6).
 import ./globe { Point }
-import ./number { is_same_value }
+import ./number { have_same_value, is_same_value }
 import ./position { Position }
 import ./problem { Problem }
 import ./winding { twice_area, winding_of }
@@ -10,7 +10,7 @@ pub type Role = outer | hole
 
 spec fn has_gap(first: Position, last: Position) -> Bool {
   first.numbers.size != last.numbers.size
-    or any i in 0..first.numbers.size { not is_same_value(first.numbers[i], last.numbers[i]) }
+    or any i in 0..first.numbers.size { not have_same_value(first.numbers[i], last.numbers[i]) }
 }
 
 // Takes a ring's two ends. The problem is placed at the last.

@@ -1,0 +1,90 @@
+// The arithmetic behind number.stet's claims.
+part of number
+
+spec fn is_normal_form(form: NonZero?, value: Exact) -> Bool {
+  some(number) = form else return value.coefficient == 0
+  zeros = number.exponent.value() - value.exponent
+  is_trimmed(number.digits)
+    and zeros >= 0
+    and value.coefficient
+      == signed(number.is_negative, value_of_digits(number.digits, 10)) * pow10(zeros)
+}
+
+spec fn is_trimmed(digits: [u8]) -> Bool {
+  are_digits(digits) and digits.size > 0 and digits[0] != '0' and digits[digits.size - 1] != '0'
+}
+
+proof fn leading_zeros_add_nothing(digits: [u8], count: Int) {
+  require 0 <= count <= digits.size, every i in 0..count { digits[i] == '0' }
+
+  claim value_of_digits(digits, 10) == value_of_digits(digits[count..], 10)
+
+  if digits.size > 0 {
+    leading_zeros_add_nothing(digits[..digits.size - 1], min(count, digits.size - 1))
+  }
+}
+
+proof fn trailing_zeros_scale(digits: [u8], end: Int) {
+  require 0 <= end <= digits.size, every i in end..digits.size { digits[i] == '0' }
+
+  claim value_of_digits(digits, 10) == value_of_digits(digits[..end], 10) * pow10(digits.size - end)
+
+  if end < digits.size { trailing_zeros_scale(digits[..digits.size - 1], end) }
+}
+
+// Two numbers that don't end in 0 are equal after scaling only if they're equal and scaled alike.
+proof fn scaled_alike(a: Int, a_zeros: Int, b: Int, b_zeros: Int) {
+  require a % 10 != 0, b % 10 != 0, a_zeros >= 0, b_zeros >= 0
+
+  claim (a * pow10(a_zeros) == b * pow10(b_zeros)) == (a == b and a_zeros == b_zeros)
+
+  prove if a_zeros > 0 { a * pow10(a_zeros) == 10 * (a * pow10(a_zeros - 1)) }
+  prove if b_zeros > 0 { b * pow10(b_zeros) == 10 * (b * pow10(b_zeros - 1)) }
+
+  if a_zeros > 0 and b_zeros > 0 { scaled_alike(a, a_zeros - 1, b, b_zeros - 1) }
+}
+
+proof fn trimmed_digits_are_unique(digits: [u8]) {
+  require is_trimmed(digits)
+
+  claim value_of_digits(digits, 10) % 10 != 0 and value_of_digits(digits, 10) > 0
+  claim digits == decimal(value_of_digits(digits, 10))
+
+  one_decimal(digits)
+}
+
+proof fn scale_twice(n: Int, first: Int, second: Int) {
+  require first >= 0
+
+  claim n * pow10(first) * pow10(second) == n * pow10(first + max(second, 0))
+
+  pow10_of_sum(first, max(second, 0))
+}
+
+proof fn normal_forms_are_unique(x: Exact, first: NonZero?, y: Exact, second: NonZero?) {
+  require is_normal_form(first, x), is_normal_form(second, y)
+
+  claim (first == second) == x.equals(y)
+
+  if first is some(a) {
+    trimmed_digits_are_unique(a.digits)
+    prove x.coefficient != 0
+  }
+
+  if second is some(b) {
+    trimmed_digits_are_unique(b.digits)
+    prove y.coefficient != 0
+  }
+
+  if first is some(a) and second is some(b) {
+    m = signed(a.is_negative, value_of_digits(a.digits, 10))
+    n = signed(b.is_negative, value_of_digits(b.digits, 10))
+    (a_zeros, b_zeros) = (a.exponent.value() - x.exponent, b.exponent.value() - y.exponent)
+    gap = x.exponent - y.exponent
+    scale_twice(m, a_zeros, gap)
+    scale_twice(n, b_zeros, -gap)
+    scaled_alike(m, a_zeros + max(gap, 0), n, b_zeros + max(-gap, 0))
+    a.exponent.equals_by_value(b.exponent)
+    prove x.equals(y) == (m == n and a.exponent.value() == b.exponent.value())
+  }
+}
