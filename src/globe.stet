@@ -1,4 +1,5 @@
 // Places on the globe. Angles are whole numbers, so that geometry on them is exact.
+import ./number { read_rounded, value_of }
 
 // One unit is 10^-12 of a degree, or about a ten-thousandth of a millimeter.
 pub const degree = 1_000_000_000_000
@@ -9,17 +10,26 @@ pub type Latitude = Int where -90 * degree <= it <= 90 * degree
 
 pub data Point { longitude: Angle, latitude: Latitude }
 
-// Reads degrees, to the nearest unit. Returns none for what isn't a number from -180 to 180.
+// The angle that's written, to the nearest unit, if it's a number from -180 to 180.
+pub spec fn angle_of(written: [u8]) -> Angle? {
+  opaque
+
+  units = (try value_of(written)).rounded(12)
+  if units.abs() <= 180 * degree { some(units) } else { none }
+}
+
 pub fn read_angle(written: Str) -> Angle? {
-  // A float is precise to a small part of a unit here, so up to 12 decimal places are read exactly.
-  degrees = try written.to_float()
-  Angle.of(try (degrees * F64(degree)).round().to_int())
+  claim result == angle_of(written)
+
+  Angle.of(try read_rounded(written, places: 12, limit: 180 * degree))
 }
 
 // Returns none if there's no such place.
 pub fn point_at(longitude: Angle?, latitude: Angle?) -> Point? {
   // The claims about swaps rely on this function, so it mustn't mix the two up itself.
   claim if result is some(point) { longitude == point.longitude and latitude == point.latitude }
+  claim (result is not none)
+    == (longitude is not none and latitude is some(angle) and angle.abs() <= 90 * degree)
 
   Point { longitude: try longitude, latitude: try Latitude.of(try latitude) }
 }

@@ -3,7 +3,6 @@ part proofs/number
 
 import big
 
-const decimal_digits = ascii_set("0123456789")
 const exponent_marks = ascii_set("eE")
 
 // The number coefficient × 10^exponent.
@@ -44,6 +43,17 @@ pub spec fn have_same_value(a: [u8], b: [u8]) -> Bool {
   a == b or (value_of(a) is some(x) and value_of(b) is some(y) and x.equals(y))
 }
 
+// Its distance from zero in units of 10^-places, without the fraction of a unit that's left over.
+spec fn Exact.truncated(self, places: Int) -> Int {
+  scale = @exponent + places
+  @coefficient.abs() * pow10(scale) / pow10(-scale)
+}
+
+// The nearest number of units of 10^-places. A half goes away from zero.
+pub spec fn Exact.rounded(self, places: Int) -> Int {
+  signed(@coefficient < 0, (@truncated(places + 1) + 5) / 10)
+}
+
 // The digits of a number, as they're written. `power` is empty if there's no exponent.
 data Numeral { is_negative: Bool, whole: Str, fraction: Str, is_power_negative: Bool, power: Str }
 
@@ -51,9 +61,11 @@ spec fn Numeral.is_valid(self) -> Bool {
   are_digits(@whole) and are_digits(@fraction) and are_digits(@power)
 }
 
+spec fn Numeral.digits(self) -> [u8] { @whole.bytes + @fraction.bytes }
+
 spec fn Numeral.value(self) -> Exact {
   Exact {
-    coefficient: signed(@is_negative, value_of_digits(@whole.bytes + @fraction.bytes, 10)),
+    coefficient: signed(@is_negative, value_of_digits(@digits(), 10)),
     exponent: signed(@is_power_negative, value_of_digits(@power, 10)) - @fraction.size,
   }
 }
@@ -62,31 +74,38 @@ spec fn signed(is_negative: Bool, magnitude: Int) -> Int {
   if is_negative { -magnitude } else { magnitude }
 }
 
-fn Numeral.read(written: Str) -> Numeral? {
+inline fn Numeral.read(written: Str) -> Numeral? {
   claim (result is none) == (value_of(written) is none)
   claim if result is some(numeral) { numeral.is_valid() and value_of(written) == numeral.value() }
 
   proof unfold value_of(written)
   (is_negative, unsigned) = cut_sign(written)
-  (mantissa, exponent) = unsigned.cut_in(exponent_marks)
-  (is_power_negative, power) = cut_sign(exponent else "")
-  (whole, after_point) = mantissa.cut('.')
-  fraction = after_point else ""
+  (whole, after_whole) = cut_digits(unsigned)
+  (fraction, rest) = if after_whole.starts_with(".") {
+    cut_digits(after_whole[1..])
+  } else {
+    ("", after_whole)
+  }
+
   if whole.is_empty() and fraction.is_empty() { return none }
-  if exponent is not none and power.is_empty() { return none }
-  if not (is_all_digits(whole) and is_all_digits(fraction) and is_all_digits(power)) { return none }
+  if rest.is_empty() {
+    return Numeral { is_negative, whole, fraction, is_power_negative: false, power: "" }
+  }
+
+  if not exponent_marks.has(rest[0]) { return none }
+  (is_power_negative, power) = cut_sign(rest[1..])
+  if power.is_empty() or not power.bytes.all(c => c.is_digit()) { return none }
   Numeral { is_negative, whole, fraction, is_power_negative, power }
 }
 
-fn cut_sign(text: Str) -> (Bool, Str) {
+inline fn cut_sign(text: Str) -> (Bool, Str) {
   is_negative = text.starts_with("-")
   (is_negative, if is_negative or text.starts_with("+") { text[1..] } else { text })
 }
 
-fn is_all_digits(text: Str) -> Bool {
-  claim result == are_digits(text)
-
-  text.bytes.skip(0, decimal_digits) == text.size
+inline fn cut_digits(text: Str) -> (Str, Str) {
+  end = text.bytes.find_where(c => not c.is_digit()) else text.size
+  (text[..end], text[end..])
 }
 
 // 1.50 is the same as 15e-1, and 0 is the same as -0.
@@ -124,4 +143,47 @@ fn Numeral.normalize(self) -> NonZero? {
     digits,
     exponent: power.add_int(trailing_zeros - @fraction.size),
   }
+}
+
+type Places = Int where 0 <= it <= 15
+type Limit = Int where 0 <= it <= 10_000_000_000_000_000
+
+// This many zeros take any number but 0 beyond every Limit.
+const enough_zeros = 18
+
+// Reads a number in units of 10^-places. Returns none if it's more than `limit` units from zero.
+pub fn read_rounded(written: Str, places: Places, limit: Limit) -> Int? {
+  claim (result is not none)
+    == (value_of(written) is some(value) and value.rounded(places).abs() <= limit)
+  claim if result is some(units) {
+    value_of(written) is some(value) and units == value.rounded(places)
+  }
+
+  numeral = try Numeral.read(written)
+  power = numeral.power.bytes.parse_size_clamped() else 0
+  point = numeral.whole.size + if numeral.is_power_negative { -power } else { power }
+
+  // One more digit than there are places decides the rounding.
+  count = (point + places + 1).clamp(0, numeral.whole.size + numeral.fraction.size + enough_zeros)
+  proof clamping_is_harmless(numeral, places + 1, count)
+  var tenths = 0
+  for i in 0..count {
+    invariant tenths == leading(numeral.digits(), i)
+    invariant 0 <= tenths <= 10 * limit + 4
+
+    tenths = tenths * 10 + numeral.digit_at(i)
+    if tenths > 10 * limit + 4 {
+      proof leading_grows(numeral.digits(), i + 1, count)
+      return none
+    }
+  }
+
+  units = (tenths + 5) / 10
+  if numeral.is_negative { -units } else { units }
+}
+
+// Counts from the first digit, ignoring the point. There are zeros after the last.
+fn Numeral.digit_at(self, index: Size) -> Int {
+  if index < @whole.size { return Int(@whole[index]) - '0' }
+  if index - @whole.size < @fraction.size { Int(@fraction[index - @whole.size]) - '0' } else { 0 }
 }

@@ -88,3 +88,94 @@ proof fn normal_forms_are_unique(x: Exact, first: NonZero?, y: Exact, second: No
     prove x.equals(y) == (m == n and a.exponent.value() == b.exponent.value())
   }
 }
+
+// The number that the first `count` digits make, if there are zeros after the last.
+spec fn leading(digits: [u8], count: Int) -> Int {
+  decreases max(count, 0)
+  claim result >= 0
+
+  if count <= 0 { return 0 }
+  10 * leading(digits, count - 1)
+    + if count <= digits.size { digit_of(digits[count - 1]) } else { 0 }
+}
+
+proof fn leading_grows(digits: [u8], fewer: Int, more: Int) {
+  require fewer <= more
+  decreases more - fewer
+
+  claim leading(digits, fewer) <= leading(digits, more)
+
+  if fewer < more { leading_grows(digits, fewer, more - 1) }
+}
+
+proof fn leading_is_prefix(digits: [u8], count: Int) {
+  require 0 <= count <= digits.size
+
+  claim leading(digits, count) == value_of_digits(digits[..count], 10)
+
+  if count > 0 { leading_is_prefix(digits, count - 1) }
+}
+
+proof fn leading_with_zeros(digits: [u8], zeros: Int) {
+  require zeros >= 0
+
+  claim leading(digits, digits.size + zeros) == value_of_digits(digits, 10) * pow10(zeros)
+
+  if zeros > 0 {
+    leading_with_zeros(digits, zeros - 1)
+  } else {
+    leading_is_prefix(digits, digits.size)
+  }
+}
+
+proof fn leading_with_cut(digits: [u8], cut: Int) {
+  require are_digits(digits), cut >= 0
+
+  claim leading(digits, digits.size - cut) * pow10(cut) <= value_of_digits(digits, 10)
+  claim value_of_digits(digits, 10) < (leading(digits, digits.size - cut) + 1) * pow10(cut)
+
+  if cut == 0 {
+    leading_with_zeros(digits, 0)
+  } else {
+    leading_with_cut(digits, cut - 1)
+    (short, long) = (leading(digits, digits.size - cut), leading(digits, digits.size - cut + 1))
+    prove 10 * short <= long <= 10 * short + 9
+    prove pow10(cut) == 10 * pow10(cut - 1)
+    prove 10 * short * pow10(cut - 1) <= long * pow10(cut - 1)
+    prove (long + 1) * pow10(cut - 1) <= 10 * (short + 1) * pow10(cut - 1)
+  }
+}
+
+// How many of its digits are worth 10^-places or more.
+spec fn Numeral.count_to(self, places: Int) -> Int { @digits().size + @value().exponent + places }
+
+proof fn truncating_keeps_leading_digits(numeral: Numeral, places: Int) {
+  require numeral.is_valid()
+
+  claim numeral.value().truncated(places) == leading(numeral.digits(), numeral.count_to(places))
+
+  scale = numeral.value().exponent + places
+  prove numeral.value().coefficient.abs() == value_of_digits(numeral.digits(), 10)
+  if scale >= 0 {
+    leading_with_zeros(numeral.digits(), scale)
+  } else {
+    leading_with_cut(numeral.digits(), -scale)
+  }
+}
+
+// An exponent may be huge, but counting beyond `enough_zeros` changes no answer.
+proof fn clamping_is_harmless(numeral: Numeral, places: Int, count: Int) {
+  require numeral.is_valid()
+  require count == numeral.count_to(places).clamp(0, numeral.digits().size + enough_zeros)
+
+  spec (exact, counted) = (numeral.value().truncated(places), leading(numeral.digits(), count))
+  claim exact == counted or 1_000_000_000_000_000_000 <= counted <= exact
+  claim if numeral.value().coefficient == 0 { exact == 0 }
+
+  truncating_keeps_leading_digits(numeral, places)
+  if numeral.count_to(places) > count {
+    leading_grows(numeral.digits(), count, numeral.count_to(places))
+    leading_with_zeros(numeral.digits(), enough_zeros)
+    prove pow10(enough_zeros) == 1_000_000_000_000_000_000
+  }
+}
