@@ -1,7 +1,14 @@
 // Checks a geometry's "coordinates" (RFC 7946, section 3.1).
+part proofs/coordinates
+
+import ./anatomy { Part, is_position, items_of, numbers_of, part_of, parts_of_shape, rings_of }
 import ./antimeridian { is_stretched, stretched_edge }
 import ./bounds { Bounds }
 import ./globe { Point, point_at, read_angle }
+import ./marks {
+  closure_marks, direction_marks, edge_marks, fault_of, marks_due, marks_in, part_marks,
+  place_marks, point_of,
+}
 import ./order { Fault, judge }
 import ./position { Position }
 import ./problem { Kind, Problem, wrong_value }
@@ -31,17 +38,23 @@ pub data Checked { problems: List<Problem>, points: List<Point> }
 type Checker { park: Bounds?, problems: List<Problem> = [], points: List<Point> = [] }
 
 pub fn check(coordinates: Value, shape: Shape, park: Bounds?) -> Checked {
+  claim marks_in(result.problems) == marks_due(parts_of_shape(coordinates, shape), park)
+
   var checker = Checker { park }
   checker.check_shape(coordinates, shape)
   Checked { problems: checker.problems, points: checker.points }
 }
 
 fn Checker.check_shape(edit self, coordinates: Value, shape: Shape) {
+  claim marks_in(@problems)
+    == marks_in(old @problems) + marks_due(parts_of_shape(coordinates, shape), @park)
+
   parts = @read_array(coordinates, `"coordinates"`) else return
   if parts.is_empty() { return }  // Section 3.1 allows this, as a geometry with no place.
 
   // A missing or extra pair of brackets is one mistake, and not one for each position.
   if uniform_depth(coordinates) is some(depth) and depth != shape.depth {
+    proof misnested_shape_is_unmarked(coordinates, shape, depth, @park)
     message = "these arrays are nested {depth} deep, but this type needs {shape.example}"
     return @add(coordinates.offset, :wrong_nesting, message)
   }
@@ -50,14 +63,26 @@ fn Checker.check_shape(edit self, coordinates: Value, shape: Shape) {
     :point => _ = @check_positions([coordinates])
     :points => _ = @check_positions(parts)
     :line => @check_line(coordinates)
-    :lines => for line in parts { @check_line(line) }
+    :lines => for i, line in parts {
+      invariant marks_in(@problems)
+        == marks_in(old @problems) + marks_due(parts[..i].map(each => part_of(each, :line)), @park)
+
+      @check_line(line)
+    }
     :polygon => @check_polygon(coordinates)
-    :polygons => for polygon in parts { @check_polygon(polygon) }
+    :polygons => for i, polygon in parts {
+      invariant marks_in(@problems)
+        == marks_in(old @problems) + marks_due(parts[..i].flat_map(each => rings_of(each)), @park)
+
+      @check_polygon(polygon)
+    }
   }
 }
 
 // How many arrays enclose each number, if there are only numbers and they're all equally deep.
 fn uniform_depth(value: Value) -> Int? {
+  claim if result is some(depth) { depth >= 0 and has_depth(value, depth) }
+
   if value.content is :number(_) { return 0 }
   :array(items) = value.content else return none
   depth = try uniform_depth(try items.first())
@@ -65,40 +90,80 @@ fn uniform_depth(value: Value) -> Int? {
 }
 
 fn Checker.check_line(edit self, line: Value) {
+  claim marks_in(@problems) == marks_in(old @problems) + part_marks(part_of(line, :line), @park)
+
   items = @read_array(line, "a line") else return
   @check_length(line, "a line", items.size, min_line_positions)
-  _ = @check_edges(@check_positions(items))
+  _ = @check_edges(@check_positions(items), proof_only(items))
 }
 
 fn Checker.check_polygon(edit self, polygon: Value) {
+  claim marks_in(@problems) == marks_in(old @problems) + marks_due(rings_of(polygon), @park)
+
   rings = @read_array(polygon, "a polygon") else return
   for index, ring in rings {
+    invariant marks_in(@problems)
+      == marks_in(old @problems) + marks_due(rings_of(polygon)[..index], @park)
+
     @check_ring(ring, if index == 0 { :outer } else { :hole })
   }
 }
 
 fn Checker.check_ring(edit self, ring: Value, role: Role) {
+  claim marks_in(@problems)
+    == marks_in(old @problems) + part_marks(part_of(ring, :ring(role)), @park)
+
   items = @read_array(ring, "a ring") else return
   @check_length(ring, "a ring", items.size, min_ring_positions)
   vertices = @check_positions(items)
+  @check_closure(vertices, proof_only(items))
+
+  // Stretched around the globe, a ring runs the opposite way to the one that its author meant.
+  if @check_edges(vertices, proof_only(items)) {
+    @check_direction(ring.offset, role, vertices, proof_only(items))
+  }
+}
+
+// Here and below, `items` are the values that the vertices were read from.
+fn Checker.check_closure(edit self, vertices: [Vertex?], items: ProofOnly<[Value]>) {
+  proved require are_read(vertices, items, @park)
+  claim marks_in(@problems) == marks_in(old @problems) + closure_marks(items)
 
   // An end that can't be read is an error already.
   if vertices.first() is some(some(first)) and vertices.last() is some(some(last)) {
     if closure_problem(first.position, last.position) is some(problem) { @problems.push(problem) }
   }
+}
 
-  // Stretched around the globe, a ring runs the opposite way to the one that its author meant.
-  has_sound_edges = @check_edges(vertices)
+fn Checker.check_direction(
+  edit self,
+  offset: Size,
+  role: Role,
+  vertices: [Vertex?],
+  items: ProofOnly<[Value]>,
+) {
+  proved require are_read(vertices, items, @park)
+  claim marks_in(@problems) == marks_in(old @problems) + direction_marks(offset, role, items, @park)
+
   points = vertices.filter_map(vertex => vertex?.point)
-  if has_sound_edges and points.size == items.size and points.size >= min_ring_positions {
-    if direction_problem(ring.offset, role, points) is some(problem) { @problems.push(problem) }
+  proof points_are_read(vertices, items, @park)
+  if points.size == vertices.size and points.size >= min_ring_positions {
+    if direction_problem(offset, role, points) is some(problem) { @problems.push(problem) }
   }
 }
 
 // Returns false if any edge is stretched around the globe.
-fn Checker.check_edges(edit self, vertices: [Vertex?]) -> Bool {
+fn Checker.check_edges(edit self, vertices: [Vertex?], items: ProofOnly<[Value]>) -> Bool {
+  proved require are_read(vertices, items, @park)
+  claim marks_in(@problems) == marks_in(old @problems) + edge_marks(items, @park)
+  claim result == (edge_marks(items, @park).size == 0)
+
   var is_sound = true
   for i in 1..vertices.size {
+    invariant marks_in(@problems)
+      == marks_in(old @problems) + edge_marks(items[..min(i, items.size)], @park)
+    invariant is_sound == (edge_marks(items[..min(i, items.size)], @park).size == 0)
+
     (some(start), some(end)) = (vertices[i - 1], vertices[i]) else continue
     if start.point is some(a) and end.point is some(b) and is_stretched(a, b) {
       @problems.push(stretched_edge(start.position, end.position))
@@ -118,14 +183,27 @@ fn Checker.check_length(edit self, value: Value, subject: Str, count: Int, minim
 // An item that isn't a position is none in the result.
 fn Checker.check_positions(edit self, items: [Value]) -> List<Vertex?> {
   from items
+  claim are_read(result, items, @park)
+  claim marks_in(@problems) == marks_in(old @problems) + place_marks(items, @park)
 
-  vertices = items.map(item => @read_vertex(item))
+  var vertices = List<Vertex?>()
+  vertices.reserve(items.size)
+  for i, item in items {
+    invariant are_read(vertices, items[..i], @park)
+      and marks_in(@problems) == marks_in(old @problems)
+
+    vertices.push(@read_vertex(item))
+  }
 
   // A whole trail is often swapped, so neighbors with the same fault make one problem.
-  for run in vertices.chunks_by(vertex => vertex?.fault) {
-    if run[0] is some(first) and first.fault is some(fault) {
-      @problems.push(fault.problem(first.position, run.size))
-    }
+  for i, vertex in vertices {
+    invariant marks_in(@problems) == marks_in(old @problems) + place_marks(items[..i], @park)
+
+    first = vertex else continue
+    fault = first.fault else continue
+    if i > 0 and vertices[i - 1]?.fault == fault { continue }
+    count = vertices[i..].find_where(next => next?.fault != fault) else (vertices.size - i)
+    @problems.push(fault.problem(first.position, count))
   }
 
   vertices
@@ -133,6 +211,8 @@ fn Checker.check_positions(edit self, items: [Value]) -> List<Vertex?> {
 
 fn Checker.read_vertex(edit self, value: Value) -> Vertex? {
   from value
+  claim is_read(result, value, @park)
+  claim marks_in(@problems) == marks_in(old @problems)
 
   position = try @read_position(value)
   (first, second) = (read_angle(position.numbers[0]), read_angle(position.numbers[1]))
@@ -144,6 +224,12 @@ fn Checker.read_vertex(edit self, value: Value) -> Vertex? {
 
 fn Checker.read_position(edit self, value: Value) -> Position? {
   from value
+  claim (result is not none) == is_position(value)
+  claim if result is some(position) {
+    position.offset == value.offset and position.numbers == numbers_of(value)
+  }
+
+  claim marks_in(@problems) == marks_in(old @problems)
 
   items = try @read_array(value, "a position")
   var numbers = List<Str>()

@@ -8,16 +8,22 @@ import ./winding { twice_area, winding_of }
 // A polygon's first ring is its outer one, and the rest are holes.
 pub type Role = outer | hole
 
-spec fn has_gap(first: Position, last: Position) -> Bool {
-  first.numbers.size != last.numbers.size
-    or any i in 0..first.numbers.size { not have_same_value(first.numbers[i], last.numbers[i]) }
+// Takes the numbers of a ring's two ends.
+pub spec fn has_gap(first: [[u8]], last: [[u8]]) -> Bool {
+  first.size != last.size or any i in 0..first.size { not have_same_value(first[i], last[i]) }
+}
+
+pub spec fn is_backward(role: Role, points: [Point]) -> Bool {
+  if role is :outer { twice_area(points) < 0 } else { twice_area(points) > 0 }
 }
 
 // Takes a ring's two ends. The problem is placed at the last.
 pub fn closure_problem(first: Position, last: Position) -> Problem? {
   // A gap in any number, even the altitude, is an error, and nothing else here is.
-  claim has_gap(first, last) == (result is some(found) and found.kind.severity is :error)
-  claim has_gap(first, last) == (result is some(found) and found.kind is :unclosed_ring)
+  claim has_gap(first.numbers, last.numbers)
+    == (result is some(found) and found.kind.severity is :error)
+  claim has_gap(first.numbers, last.numbers)
+    == (result is some(found) and found.kind is :unclosed_ring)
   claim if first.numbers == last.numbers { result is none }
 
   if not is_same_position(first, last) {
@@ -41,8 +47,7 @@ fn is_same_position(a: Position, b: Position) -> Bool {
 
 // `offset` is where the ring begins.
 pub fn direction_problem(offset: Size, role: Role, points: [Point]) -> Problem? {
-  claim (result is some(found) and found.kind is :backward_ring)
-    == if role is :outer { twice_area(points) < 0 } else { twice_area(points) > 0 }
+  claim (result is some(found) and found.kind is :backward_ring) == is_backward(role, points)
   claim if result is some(found) { found.kind.severity is :warning }
 
   match (role, winding_of(points)) {

@@ -1,0 +1,90 @@
+// What a report has to say about closure, direction, swaps and the antimeridian. This is only for
+// claims. Each part of a map is judged by itself, so nothing here can join two of them.
+import ./anatomy { Part, is_position, numbers_of }
+import ./antimeridian { is_stretched }
+import ./bounds { Bounds }
+import ./globe { Angle, Point, angle_of, point_at }
+import ./order { Fault, judge }
+import ./problem { Kind, Problem }
+import ./ring { Role, has_gap, is_backward }
+import ./syntax { Value }
+
+// A problem without its wording.
+pub data Mark { kind: Kind, offset: Size }
+
+pub spec fn is_marked(kind: Kind) -> Bool {
+  kind is :unclosed_ring | :backward_ring | :swapped | :out_of_range | :outside_park
+    | :unsplit_crossing
+}
+
+pub spec fn marks_in(problems: [Problem]) -> [Mark] {
+  problems.flat_map(problem => mark_if(is_marked(problem.kind), problem.kind, problem.offset))
+}
+
+spec fn mark_if(condition: Bool, kind: Kind, offset: Size) -> [Mark] {
+  if condition { [Mark { kind, offset }] } else { [] }
+}
+
+pub spec fn marks_due(parts: [Part], park: Bounds?) -> [Mark] {
+  parts.flat_map(part => part_marks(part, park))
+}
+
+pub spec fn part_marks(part: Part, park: Bounds?) -> [Mark] {
+  positions = part.positions
+  place_marks(positions, park) + match part.form {
+    :points => []
+    :line => edge_marks(positions, park)
+    :ring(role) => closure_marks(positions)
+      + if edge_marks(positions, park).size > 0 {
+        edge_marks(positions, park)
+      } else {
+        direction_marks(part.offset, role, positions, park)
+      }
+  }
+}
+
+pub spec fn angle_at(position: Value, axis: Int) -> Angle? {
+  angle_of(try numbers_of(position).get(axis))
+}
+
+pub spec fn fault_of(value: Value, park: Bounds?) -> Fault? {
+  if is_position(value) { judge(angle_at(value, 0), angle_at(value, 1), park) } else { none }
+}
+
+// Where a position is, unless it's malformed, swapped or out of range.
+pub spec fn point_of(value: Value, park: Bounds?) -> Point? {
+  if not is_position(value) or fault_of(value, park)?.kind == :swapped { return none }
+  point_at(angle_at(value, 0), angle_at(value, 1))
+}
+
+// Neighbors with the same fault are marked once, at the first.
+pub spec fn place_marks(positions: [Value], park: Bounds?) -> [Mark] {
+  last = positions.last() else return []
+  earlier = positions[..positions.size - 1]
+  fault = fault_of(last, park) else return place_marks(earlier, park)
+  is_repeat = earlier.last() is some(previous) and fault_of(previous, park) == fault
+  place_marks(earlier, park) + mark_if(not is_repeat, fault.kind, last.offset)
+}
+
+// An edge joins two neighbors, and is marked at the second.
+pub spec fn edge_marks(positions: [Value], park: Bounds?) -> [Mark] {
+  if positions.size < 2 { return [] }
+  (start, end) = (positions[positions.size - 2], positions[positions.size - 1])
+  crosses =
+    point_of(start, park) is some(a) and point_of(end, park) is some(b) and is_stretched(a, b)
+  edge_marks(positions[..positions.size - 1], park)
+    + mark_if(crosses, :unsplit_crossing, end.offset)
+}
+
+pub spec fn closure_marks(positions: [Value]) -> [Mark] {
+  (some(first), some(last)) = (positions.first(), positions.last()) else return []
+  is_open =
+    is_position(first) and is_position(last) and has_gap(numbers_of(first), numbers_of(last))
+  mark_if(is_open, :unclosed_ring, last.offset)
+}
+
+// A ring has no direction while it's too short, or has a position with no point.
+pub spec fn direction_marks(offset: Size, role: Role, positions: [Value], park: Bounds?) -> [Mark] {
+  points = positions.filter_map(position => point_of(position, park))
+  mark_if(points.size == positions.size >= 4 and is_backward(role, points), :backward_ring, offset)
+}

@@ -1,0 +1,80 @@
+// Lemmas for coordinates.stet's claims.
+part of coordinates
+
+spec fn is_read(vertex: Vertex?, value: Value, park: Bounds?) -> Bool {
+  (vertex is not none) == is_position(value)
+    and vertex?.fault == fault_of(value, park)
+    and vertex?.point == point_of(value, park)
+    and if vertex is some(found) {
+      found.position.offset == value.offset and found.position.numbers == numbers_of(value)
+    } else {
+      true
+    }
+}
+
+spec fn are_read(vertices: [Vertex?], values: [Value], park: Bounds?) -> Bool {
+  vertices.size == values.size
+    and every i in 0..values.size { is_read(vertices[i], values[i], park) }
+}
+
+proof fn points_are_read(vertices: [Vertex?], values: [Value], park: Bounds?) {
+  require are_read(vertices, values, park)
+
+  claim vertices.filter_map(vertex => vertex?.point)
+    == values.filter_map(value => point_of(value, park))
+
+  if values.size > 0 {
+    points_are_read(vertices[..values.size - 1], values[..values.size - 1], park)
+  }
+}
+
+// Whether this many arrays enclose each number, and there's nothing else.
+spec fn has_depth(value: Value, depth: Int) -> Bool {
+  decreases max(depth, 0)
+
+  if depth <= 0 { return depth == 0 and value.content is :number(_) }
+  items_of(value).size > 0 and every item in items_of(value) { has_depth(item, depth - 1) }
+}
+
+// Skipping coordinates that are nested wrongly hides no mark, since none is where a position goes.
+proof fn misnested_shape_is_unmarked(coordinates: Value, shape: Shape, depth: Int, park: Bounds?) {
+  require has_depth(coordinates, depth), depth != shape.depth
+
+  claim marks_due(parts_of_shape(coordinates, shape), park).size == 0
+
+  parts = parts_of_shape(coordinates, shape)
+  if shape is :polygons { polygons_have_depth(items_of(coordinates), depth - 1) }
+  prove every part in parts {
+    every value in part.positions { not is_position(value) }
+  } by {
+    cases shape
+  }
+
+  prove every part in parts { part_marks(part, park).size == 0 } by {
+    no_position_no_mark(part, park)
+  }
+}
+
+proof fn polygons_have_depth(polygons: [Value], depth: Int) {
+  require depth != 3, every polygon in polygons { has_depth(polygon, depth) }
+
+  claim every part in polygons.flat_map(polygon => rings_of(polygon)) {
+    every value in part.positions { not is_position(value) }
+  }
+
+  if polygons.last() is some(last) {
+    polygons_have_depth(polygons[..polygons.size - 1], depth)
+    prove every part in rings_of(last) {
+      every value in part.positions { has_depth(value, depth - 2) }
+    }
+  }
+}
+
+proof fn no_position_no_mark(part: Part, park: Bounds?) {
+  require every value in part.positions { not is_position(value) }
+
+  claim part_marks(part, park).size == 0
+
+  prove every n in 0..=part.positions.size { place_marks(part.positions[..n], park).size == 0 }
+  prove every n in 0..=part.positions.size { edge_marks(part.positions[..n], park).size == 0 }
+}
