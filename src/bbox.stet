@@ -1,11 +1,14 @@
 // Checks an object's "bbox" (RFC 7946, section 5).
 import ./bounds { Bounds }
 import ./globe { Point }
+import ./marks { is_marked }
 import ./problem { Problem, wrong_value }
 import ./syntax { Value }
 
 // `points` are the object's, including those of the objects inside it.
 pub fn bbox_problem(bbox: Value, points: [Point]) -> Problem? {
+  claim if result is some(found) { not is_marked(found.kind) }
+
   :array(items) = bbox.content else return wrong_value(bbox, `"bbox"`, "an array")
   var numbers = List<Str>()
   for item in items {

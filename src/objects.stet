@@ -1,8 +1,10 @@
 // Checks GeoJSON's objects and their members (RFC 7946, sections 3 and 7).
+import ./anatomy { is_a, items_of, member_of, parts_in, parts_in_all, parts_of_shape }
 import ./bbox { bbox_problem }
 import ./bounds { Bounds }
 import ./coordinates { Shape }
 import ./globe { Point }
+import ./marks { marks_due, marks_in }
 import ./problem { Kind, Problem, excerpt, wrong_value }
 import ./syntax { Member, Value }
 
@@ -49,6 +51,8 @@ type Checker {
 }
 
 pub fn check(root: Value, park: Bounds?) -> Checked {
+  claim marks_in(result.problems) == marks_due(parts_in(root, false), park)
+
   var checker = Checker { park }
   if checker.check_object(root, :top) is some(:feature) {
     checker.finish_feature(root, number: 1, first_problem: 0)
@@ -59,6 +63,9 @@ pub fn check(root: Value, park: Bounds?) -> Checked {
 
 // Returns the type that the object was checked as.
 fn Checker.check_object(edit self, object: Value, slot: Slot) -> ObjectType? {
+  claim marks_in(@problems)
+    == marks_in(old @problems) + marks_due(parts_in(object, slot is :feature), @park)
+
   :object(members) = object.content else {
     @problems.push(wrong_value(object, slot.subject, "an object"))
     return none
@@ -89,6 +96,14 @@ fn Checker.check_object(edit self, object: Value, slot: Slot) -> ObjectType? {
 // A type that's misplaced or in the wrong case is reported but still returned, so that the
 // technician learns of the object's other problems in the same run.
 fn Checker.read_type(edit self, object: Value, slot: Slot) -> ObjectType? {
+  claim every known: ObjectType {
+    (result == known)
+      == (is_a(object, known.title)
+        or (known is :feature and slot is :feature and member_of(object, "type") is none))
+  }
+
+  claim marks_in(@problems) == marks_in(old @problems)
+
   value = @required(object, "type") else return if slot is :feature { :feature } else { none }
   :string(written) = value.content else {
     @problems.push(wrong_value(value, `"type"`, "a string"))
@@ -116,6 +131,8 @@ fn Checker.read_type(edit self, object: Value, slot: Slot) -> ObjectType? {
 }
 
 fn Checker.check_names(edit self, members: [Member], object_type: ObjectType) {
+  claim marks_in(@problems) == marks_in(old @problems)
+
   var seen = Set<Text>()
   for member in members {
     name = member.name
@@ -139,11 +156,22 @@ fn Checker.check_names(edit self, members: [Member], object_type: ObjectType) {
 }
 
 fn Checker.check_collection(edit self, object: Value, name: Str, slot: Slot) {
+  claim marks_in(@problems)
+    == marks_in(old @problems)
+      + if member_of(object, name) is some(list) {
+        marks_due(parts_in_all(items_of(list), slot is :feature), @park)
+      } else {
+        []
+      }
+
   list = @required(object, name) else return
   :array(items) =
     list.content else return @problems.push(wrong_value(list, "\"{name}\"", "an array"))
 
   for index, item in items {
+    invariant marks_in(@problems)
+      == marks_in(old @problems) + marks_due(parts_in_all(items[..index], slot is :feature), @park)
+
     first_problem = @problems.size
     _ = @check_object(item, slot)
     if slot is :feature { @finish_feature(item, index + 1, first_problem) }
@@ -152,6 +180,8 @@ fn Checker.check_collection(edit self, object: Value, name: Str, slot: Slot) {
 
 // Counts the feature, and names it in the problems that were found inside it.
 fn Checker.finish_feature(edit self, feature: Value, number: Int, first_problem: Size) {
+  claim marks_in(@problems) == marks_in(old @problems)
+
   @feature_count += 1
   label = feature_label(feature, number)
   for edit problem in @problems[first_problem..] { problem.feature = label }
@@ -173,6 +203,14 @@ fn feature_label(feature: Value, number: Int) -> Text {
 }
 
 fn Checker.check_feature(edit self, feature: Value) {
+  claim marks_in(@problems)
+    == marks_in(old @problems)
+      + if member_of(feature, "geometry") is some(geometry) {
+        marks_due(parts_in(geometry, false), @park)
+      } else {
+        []
+      }
+
   if feature.get("id") is some(id) and id.content is not :string(_) | :number(_) {
     @problems.push(wrong_value(id, `"id"`, "a string or a number"))
   }
@@ -189,6 +227,14 @@ fn Checker.check_feature(edit self, feature: Value) {
 }
 
 fn Checker.check_coordinates(edit self, geometry: Value, shape: Shape) {
+  claim marks_in(@problems)
+    == marks_in(old @problems)
+      + if member_of(geometry, "coordinates") is some(value) {
+        marks_due(parts_of_shape(value, shape), @park)
+      } else {
+        []
+      }
+
   value = @required(geometry, "coordinates") else return
   checked = coordinates.check(value, shape, @park)
   @problems.append(checked.problems)
@@ -198,6 +244,8 @@ fn Checker.check_coordinates(edit self, geometry: Value, shape: Shape) {
 // Reports the member if it's missing.
 fn Checker.required(edit self, object: Value, name: Str) -> read Value? {
   from object
+  claim identical(result, member_of(object, name))
+  claim marks_in(@problems) == marks_in(old @problems)
 
   value = object.get(name)
   if value is none {
