@@ -10,18 +10,27 @@ pub type Cursor {
 
 pub fn Cursor.new() -> Cursor { Cursor {} }
 
+// The line and the column that come after some text.
+pub spec fn place_after(text: [u8]) -> (Int, Int) {
+  last_line = text[(text.find_last('\n') else -1) + 1..]
+  (1 + text.count_of('\n'), 1 + last_line.count(byte => byte < 0x80 or byte >= 0xc0))
+}
+
 pub fn Cursor.advance(edit self, text: [u8], offset: Size) {
   require @offset <= offset <= text.size
-
-  for byte in text[@offset..offset] {
-    if byte == '\n' {
-      @line += 1
-      @column = 1
-    } else if not is_continuation(byte) {
-      @column += 1
-    }
+  claim @offset == offset
+  claim if old (@line, @column) == place_after(text[..old @offset]) {
+    (@line, @column) == place_after(text[..offset])
   }
 
+  var passed = text[@offset..offset]
+  if passed.find_last('\n') is some(last_break) {
+    @line += passed.count(byte => byte == '\n')
+    @column = 1
+    passed = passed[last_break + 1..]
+  }
+
+  @column += passed.count(byte => not is_continuation(byte))
   @offset = offset
 }
 

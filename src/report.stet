@@ -1,6 +1,6 @@
 // What the technician reads: a map's problems in the order of the file, and a summary.
 import printf
-import ./cursor { Cursor }
+import ./cursor { Cursor, place_after }
 import ./problem { Problem, Severity }
 import ./syntax { Value }
 
@@ -9,11 +9,30 @@ pub data Finding { problem: Problem, line: Int, column: Int, path: Text }
 
 pub data Report { findings: List<Finding>, feature_count: Int }
 
+pub spec fn problems_in(findings: [Finding]) -> [Problem] {
+  findings.map(finding => finding.problem)
+}
+
+pub spec fn Finding.is_located_in(self, text: [u8]) -> Bool {
+  @problem.offset <= text.size and (@line, @column) == place_after(text[..@problem.offset])
+}
+
 // `text` is what the problems' offsets refer to, and `root` is its tree, if it could be parsed.
 pub fn locate(take problems: List<Problem>, text: [u8], root: read Value?) -> List<Finding> {
+  // No problem is lost or repeated, and each has the line and column of its offset.
+  claim is_permutation(problems_in(result), old problems)
+  claim every finding in result { finding.is_located_in(text) }
+  claim every i in 1..result.size { result[i - 1].problem.offset <= result[i].problem.offset }
+
   problems.sort_by_int(problem => problem.offset)
   var findings = List<Finding>(), cursor = Cursor.new()
-  for problem in take problems {
+  spec sorted = problems
+  for i, problem in take problems {
+    invariant identical(problems_in(findings), sorted[..i])
+    invariant cursor.offset <= text.size
+      and (cursor.line, cursor.column) == place_after(text[..cursor.offset])
+    invariant every finding in findings { finding.is_located_in(text) }
+
     cursor.advance(text, problem.offset)
     path = root?.path_to(problem.offset) else ""
     findings.push(Finding { problem, line: cursor.line, column: cursor.column, path })
