@@ -1,5 +1,5 @@
 // A box on the globe, written as RFC 7946 writes a bbox (section 5).
-import ./globe { Angle, Latitude, Point, degree, point_at, read_angle }
+import ./globe { Angle, Latitude, Point, angle_of, degree, point_at, read_angle }
 
 // It runs east from `west` to `east`, so if `west` is the greater, it crosses the antimeridian.
 pub data Bounds { west: Angle, south: Latitude, east: Angle, north: Latitude } where south <= north
@@ -10,8 +10,28 @@ pub table BadBounds | message: Str {
   upside_down       | "must not have its south above its north"
 }
 
+// Whether these are west, south, east and north edges on the globe.
+pub spec fn are_edges(numbers: [[u8]]) -> Bool {
+  numbers.size == 4
+    and angle_of(numbers[0]) is not none
+    and angle_of(numbers[2]) is not none
+    and angle_of(numbers[1]) is some(south)
+    and angle_of(numbers[3]) is some(north)
+    and -90 * degree <= south <= north <= 90 * degree
+}
+
 // Takes degrees as they were written.
 pub fn Bounds.from_numbers(numbers: [Str]) -> Bounds {
+  claim succeeds == are_edges(numbers)
+
+  // West stays west even if it's the greater, so a park is never turned inside out.
+  claim if succeeds {
+    angle_of(numbers[0]) == result.west
+      and angle_of(numbers[1]) == result.south
+      and angle_of(numbers[2]) == result.east
+      and angle_of(numbers[3]) == result.north
+  }
+
   [west, south, east, north] = numbers else fail BadBounds.wrong_count
   low = point_at(read_angle(west), read_angle(south)) else fail BadBounds.bad_corner
   high = point_at(read_angle(east), read_angle(north)) else fail BadBounds.bad_corner
@@ -23,6 +43,7 @@ pub fn Bounds.crosses_antimeridian(self) -> Bool { @west > @east }
 
 pub fn Bounds.width(self) -> Int {
   claim 0 <= result <= 360 * degree
+  claim (@west + result - @east).floor_mod(360 * degree) == 0
 
   @east - @west + if @crosses_antimeridian() { 360 * degree } else { 0 }
 }

@@ -28,6 +28,19 @@ table Outcome | exit_code: u8 {
 
 // Reads standard input if there's no file.
 fn check_file(file: cli.File?, park: Bounds?) -> Outcome {
+  // The verdict is that of the report on the bytes that were read, and is given once it's printed.
+  claim (result is :passed | :failed)
+    == (io.Reader.read_all returned _ and io.with_stdout returned _)
+  claim if result is :passed | :failed {
+    any validate(bytes, bounds) returned report {
+      bounds == park
+        and report.passes() == (result is :passed)
+        and any io.Reader.read_all returned contents { contents == bytes }
+    }
+  }
+
+  claim before io.reader_or_stdin(path) { path == file?.path() }
+
   bytes = io.reader_or_stdin(file?.path()).read_all() catch e {
     Log.line("parkcheck: {e}")
     return :unreadable
@@ -58,11 +71,32 @@ fn read_park(option: Str?) -> Bounds? {
 }
 
 fn main() -> u8 {
+  // The exit code is the worst of any file's.
+  claim every check_file returned outcome { outcome.exit_code <= result }
+  claim not check_file called or any check_file returned outcome { outcome.exit_code == result }
+  claim if result == 0 {
+    every check_file returned outcome { outcome is :passed }
+  }
+
+  // Each file that's named is checked, against the bounds that were given.
+  claim after cli.read<Options> returned options {
+    read_park failed _ or every file in options.files { check_file(file: file.file()) called }
+  }
+
+  claim before check_file(_, park) { last read_park returned given and given == park }
+
+  // No file is ever changed.
+  claim never uses files except [files.read]
+
   options = cli.read<Options>("parkcheck") catch e { return cli.report(e) }
   park = read_park(options.bounds) catch e { return cli.report(e) }
   if options.files.is_empty() { return check_file(none, park).exit_code }
   var exit_code: u8 = 0
-  for file in options.files {
+  for i, file in options.files {
+    invariant every done in options.files[..i] { check_file(file: done.file()) called }
+    invariant i > 0 or exit_code == 0
+    invariant i == 0 or any check_file returned outcome { outcome.exit_code == exit_code }
+
     exit_code = max(exit_code, check_file(file.file(), park).exit_code)
   }
 

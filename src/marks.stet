@@ -88,3 +88,20 @@ pub spec fn direction_marks(offset: Size, role: Role, positions: [Value], park: 
   points = positions.filter_map(position => point_of(position, park))
   mark_if(points.size == positions.size >= 4 and is_backward(role, points), :backward_ring, offset)
 }
+
+pub proof fn reordering_keeps_marks(a: [Problem], b: [Problem]) {
+  require is_permutation(a, b)
+
+  claim is_permutation(marks_in(a), marks_in(b))
+
+  prove every mark: Mark { marks_in(a).count_of(mark) == marks_in(b).count_of(mark) } by {
+    count_marks(a, mark)
+    count_marks(b, mark)
+  }
+}
+
+proof fn count_marks(problems: [Problem], mark: Mark) {
+  claim marks_in(problems).count_of(mark) == problems.count(
+    problem => is_marked(mark.kind) and problem.kind == mark.kind and problem.offset == mark.offset
+  )
+}

@@ -1,13 +1,26 @@
 // Takes a file's bytes to its report. Nothing from here down uses a port.
+import ./anatomy { parts_in }
 import ./bounds { Bounds }
+import ./marks { marks_due, marks_in, reordering_keeps_marks }
 import ./objects
 import ./problem { Problem }
-import ./report { Report, locate }
+import ./report { Report, locate, problems_in }
 import ./syntax
 
 const byte_order_mark: [u8; 3] = [0xef, 0xbb, 0xbf]
 
 pub fn validate(file: [u8], park: Bounds? = none) -> Report {
+  spec text = file.strip_prefix(byte_order_mark) else file
+
+  // Each unclosed or backward ring, misplaced position and unsplit crossing is reported once, and
+  // no other is. Parsing is only tested.
+  claim if read_tree(text) returns root {
+    is_permutation(marks_in(problems_in(result.findings)), marks_due(parts_in(root, false), park))
+  }
+
+  claim if read_tree(text) fails _ { not result.passes() }
+  claim every finding in result.findings { finding.is_located_in(text) }
+
   var problems = List<Problem>()
 
   // Editors don't show the mark, so columns are counted from after it.
@@ -17,19 +30,24 @@ pub fn validate(file: [u8], park: Bounds? = none) -> Report {
     problems.push(Problem { offset: 0, kind: :byte_order_mark, message })
   }
 
-  root = syntax.parse(decode(bytes)) catch e {
+  root = read_tree(bytes) catch e {
     problems.push(Problem { offset: e.offset, kind: :not_json, message: e.message })
     return Report { findings: locate(problems, bytes, none), feature_count: 0 }
   }
 
   checked = objects.check(root, park)
   problems.append(checked.problems)
-  Report { findings: locate(problems, bytes, root), feature_count: checked.feature_count }
+  spec found = problems
+  findings = locate(problems, bytes, root)
+  proof reordering_keeps_marks(problems_in(findings), found)
+  Report { findings, feature_count: checked.feature_count }
 }
 
-fn decode(bytes: [u8]) -> Str {
-  bytes.utf8() else {
+fn read_tree(bytes: [u8]) -> syntax.Value {
+  text = bytes.utf8() else {
     offset = bytes.find_invalid_utf8() else panic("text that isn't UTF-8 has an invalid byte")
     fail syntax.SyntaxError { offset, message: "this byte isn't UTF-8, so save the file as UTF-8" }
   }
+
+  syntax.parse(text)
 }
