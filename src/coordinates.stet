@@ -13,6 +13,9 @@ import ./order { Fault, judge }
 import ./position { Position }
 import ./problem { Kind, Problem, wrong_value }
 import ./ring { Role, closure_problem, direction_problem }
+import ./structure {
+  are_positions, has_shape, has_structure_error, is_line, is_polygon, is_ring, tracks_structure,
+}
 import ./syntax { Value }
 
 // `depth` is how many arrays enclose each number.
@@ -39,6 +42,7 @@ type Checker { park: Bounds?, problems: List<Problem> = [], points: List<Point> 
 
 pub fn check(coordinates: Value, shape: Shape, park: Bounds?) -> Checked {
   claim marks_in(result.problems) == marks_due(parts_of_shape(coordinates, shape), park)
+  claim has_structure_error(result.problems) == not has_shape(coordinates, shape)
 
   var checker = Checker { park }
   checker.check_shape(coordinates, shape)
@@ -48,6 +52,7 @@ pub fn check(coordinates: Value, shape: Shape, park: Bounds?) -> Checked {
 fn Checker.check_shape(edit self, coordinates: Value, shape: Shape) {
   claim marks_in(@problems)
     == marks_in(old @problems) + marks_due(parts_of_shape(coordinates, shape), @park)
+  claim tracks_structure(old @problems, @problems, has_shape(coordinates, shape))
 
   parts = @read_array(coordinates, `"coordinates"`) else return
   if parts.is_empty() { return }  // Section 3.1 allows this, as a geometry with no place.
@@ -55,6 +60,7 @@ fn Checker.check_shape(edit self, coordinates: Value, shape: Shape) {
   // A missing or extra pair of brackets is one mistake, and not one for each position.
   if uniform_depth(coordinates) is some(depth) and depth != shape.depth {
     proof misnested_shape_is_unmarked(coordinates, shape, depth, @park)
+    proof misnested_shape_is_unsound(coordinates, shape, depth)
     message = "these arrays are nested {depth} deep, but this type needs {shape.example}"
     return @add(coordinates.offset, :wrong_nesting, message)
   }
@@ -66,6 +72,7 @@ fn Checker.check_shape(edit self, coordinates: Value, shape: Shape) {
     :lines => for i, line in parts {
       invariant marks_in(@problems)
         == marks_in(old @problems) + marks_due(parts[..i].map(each => part_of(each, :line)), @park)
+      invariant tracks_structure(old @problems, @problems, parts[..i].all(each => is_line(each)))
 
       @check_line(line)
     }
@@ -73,6 +80,7 @@ fn Checker.check_shape(edit self, coordinates: Value, shape: Shape) {
     :polygons => for i, polygon in parts {
       invariant marks_in(@problems)
         == marks_in(old @problems) + marks_due(parts[..i].flat_map(each => rings_of(each)), @park)
+      invariant tracks_structure(old @problems, @problems, parts[..i].all(each => is_polygon(each)))
 
       @check_polygon(polygon)
     }
@@ -91,6 +99,7 @@ fn uniform_depth(value: Value) -> Int? {
 
 fn Checker.check_line(edit self, line: Value) {
   claim marks_in(@problems) == marks_in(old @problems) + part_marks(part_of(line, :line), @park)
+  claim tracks_structure(old @problems, @problems, is_line(line))
 
   items = @read_array(line, "a line") else return
   @check_length(line, "a line", items.size, min_line_positions)
@@ -99,11 +108,13 @@ fn Checker.check_line(edit self, line: Value) {
 
 fn Checker.check_polygon(edit self, polygon: Value) {
   claim marks_in(@problems) == marks_in(old @problems) + marks_due(rings_of(polygon), @park)
+  claim tracks_structure(old @problems, @problems, is_polygon(polygon))
 
   rings = @read_array(polygon, "a polygon") else return
   for index, ring in rings {
     invariant marks_in(@problems)
       == marks_in(old @problems) + marks_due(rings_of(polygon)[..index], @park)
+    invariant tracks_structure(old @problems, @problems, rings[..index].all(each => is_ring(each)))
 
     @check_ring(ring, if index == 0 { :outer } else { :hole })
   }
@@ -112,6 +123,7 @@ fn Checker.check_polygon(edit self, polygon: Value) {
 fn Checker.check_ring(edit self, ring: Value, role: Role) {
   claim marks_in(@problems)
     == marks_in(old @problems) + part_marks(part_of(ring, :ring(role)), @park)
+  claim tracks_structure(old @problems, @problems, is_ring(ring))
 
   items = @read_array(ring, "a ring") else return
   @check_length(ring, "a ring", items.size, min_ring_positions)
@@ -128,6 +140,7 @@ fn Checker.check_ring(edit self, ring: Value, role: Role) {
 fn Checker.check_closure(edit self, vertices: [Vertex?], items: ProofOnly<[Value]>) {
   proved require are_read(vertices, items, @park)
   claim marks_in(@problems) == marks_in(old @problems) + closure_marks(items)
+  claim tracks_structure(old @problems, @problems, true)
 
   // An end that can't be read is an error already.
   if vertices.first() is some(some(first)) and vertices.last() is some(some(last)) {
@@ -144,6 +157,7 @@ fn Checker.check_direction(
 ) {
   proved require are_read(vertices, items, @park)
   claim marks_in(@problems) == marks_in(old @problems) + direction_marks(offset, role, items, @park)
+  claim tracks_structure(old @problems, @problems, true)
 
   points = vertices.filter_map(vertex => vertex?.point)
   proof points_are_read(vertices, items, @park)
@@ -157,12 +171,14 @@ fn Checker.check_edges(edit self, vertices: [Vertex?], items: ProofOnly<[Value]>
   proved require are_read(vertices, items, @park)
   claim marks_in(@problems) == marks_in(old @problems) + edge_marks(items, @park)
   claim result == (edge_marks(items, @park).size == 0)
+  claim tracks_structure(old @problems, @problems, true)
 
   var is_sound = true
   for i in 1..vertices.size {
     invariant marks_in(@problems)
       == marks_in(old @problems) + edge_marks(items[..min(i, items.size)], @park)
     invariant is_sound == (edge_marks(items[..min(i, items.size)], @park).size == 0)
+    invariant tracks_structure(old @problems, @problems, true)
 
     (some(start), some(end)) = (vertices[i - 1], vertices[i]) else continue
     if start.point is some(a) and end.point is some(b) and is_stretched(a, b) {
@@ -185,12 +201,14 @@ fn Checker.check_positions(edit self, items: [Value]) -> List<Vertex?> {
   from items
   claim are_read(result, items, @park)
   claim marks_in(@problems) == marks_in(old @problems) + place_marks(items, @park)
+  claim tracks_structure(old @problems, @problems, are_positions(items))
 
   var vertices = List<Vertex?>()
   vertices.reserve(items.size)
   for i, item in items {
     invariant are_read(vertices, items[..i], @park)
       and marks_in(@problems) == marks_in(old @problems)
+    invariant tracks_structure(old @problems, @problems, are_positions(items[..i]))
 
     vertices.push(@read_vertex(item))
   }
@@ -198,6 +216,7 @@ fn Checker.check_positions(edit self, items: [Value]) -> List<Vertex?> {
   // A whole trail is often swapped, so neighbors with the same fault make one problem.
   for i, vertex in vertices {
     invariant marks_in(@problems) == marks_in(old @problems) + place_marks(items[..i], @park)
+    invariant tracks_structure(old @problems, @problems, are_positions(items))
 
     first = vertex else continue
     fault = first.fault else continue
@@ -213,6 +232,7 @@ fn Checker.read_vertex(edit self, value: Value) -> Vertex? {
   from value
   claim is_read(result, value, @park)
   claim marks_in(@problems) == marks_in(old @problems)
+  claim tracks_structure(old @problems, @problems, is_position(value))
 
   position = try @read_position(value)
   (first, second) = (read_angle(position.numbers[0]), read_angle(position.numbers[1]))
@@ -228,6 +248,8 @@ fn Checker.read_position(edit self, value: Value) -> Position? {
   claim if result is some(position) {
     position.offset == value.offset and position.numbers == numbers_of(value)
   }
+
+  claim tracks_structure(old @problems, @problems, is_position(value))
 
   claim marks_in(@problems) == marks_in(old @problems)
 

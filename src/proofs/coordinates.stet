@@ -78,3 +78,21 @@ proof fn no_position_no_mark(part: Part, park: Bounds?) {
   prove every n in 0..=part.positions.size { place_marks(part.positions[..n], park).size == 0 }
   prove every n in 0..=part.positions.size { edge_marks(part.positions[..n], park).size == 0 }
 }
+
+proof fn misnested_shape_is_unsound(coordinates: Value, shape: Shape, depth: Int) {
+  require has_depth(coordinates, depth), depth != shape.depth
+
+  claim not has_shape(coordinates, shape)
+
+  // Follow the first item down to a number.
+  if items_of(coordinates).first() is some(a) {
+    prove has_depth(a, depth - 1)
+    if items_of(a).first() is some(b) {
+      prove has_depth(b, depth - 2)
+      if items_of(b).first() is some(c) {
+        prove has_depth(c, depth - 3)
+        if items_of(c).first() is some(d) { prove has_depth(d, depth - 4) }
+      }
+    }
+  }
+}
