@@ -3,11 +3,13 @@ import ./bounds { Bounds }
 import ./globe { Point }
 import ./marks { is_marked }
 import ./problem { Problem, wrong_value }
+import ./structure { is_bbox }
 import ./syntax { Value }
 
 // `points` are the object's, including those of the objects inside it.
 pub fn bbox_problem(bbox: Value, points: [Point]) -> Problem? {
   claim if result is some(found) { not is_marked(found.kind) }
+  claim is_bbox(bbox) == not (result is some(found) and found.kind.severity is :error)
 
   :array(items) = bbox.content else return wrong_value(bbox, `"bbox"`, "an array")
   var numbers = List<Str>()

@@ -6,9 +6,13 @@ import ./coordinates { Shape }
 import ./globe { Point }
 import ./marks { marks_due, marks_in }
 import ./problem { Kind, Problem, excerpt, wrong_value }
+import ./structure {
+  are_sound, family_of, has_id_and_properties, has_right_names, has_right_type, has_shape,
+  has_structure_error, is_sound, tracks_structure,
+}
 import ./syntax { Member, Value }
 
-type Family = geometry | feature | feature_collection
+pub type Family = geometry | feature | feature_collection
 
 table ObjectType      | title: Str           | family: Family {
   point               | "Point"              | :geometry
@@ -52,6 +56,7 @@ type Checker {
 
 pub fn check(root: Value, park: Bounds?) -> Checked {
   claim marks_in(result.problems) == marks_due(parts_in(root, false), park)
+  claim has_structure_error(result.problems) == not is_sound(root, none)
 
   var checker = Checker { park }
   if checker.check_object(root, :top) is some(:feature) {
@@ -65,6 +70,7 @@ pub fn check(root: Value, park: Bounds?) -> Checked {
 fn Checker.check_object(edit self, object: Value, slot: Slot) -> ObjectType? {
   claim marks_in(@problems)
     == marks_in(old @problems) + marks_due(parts_in(object, slot is :feature), @park)
+  claim tracks_structure(old @problems, @problems, is_sound(object, slot.family))
 
   :object(members) = object.content else {
     @problems.push(wrong_value(object, slot.subject, "an object"))
@@ -102,6 +108,9 @@ fn Checker.read_type(edit self, object: Value, slot: Slot) -> ObjectType? {
         or (known is :feature and slot is :feature and member_of(object, "type") is none))
   }
 
+  claim tracks_structure(old @problems, @problems, has_right_type(object, slot.family))
+  claim if family_of(object) is some(family) { result is some(known) and known.family == family }
+
   claim marks_in(@problems) == marks_in(old @problems)
 
   value = @required(object, "type") else return if slot is :feature { :feature } else { none }
@@ -132,9 +141,20 @@ fn Checker.read_type(edit self, object: Value, slot: Slot) -> ObjectType? {
 
 fn Checker.check_names(edit self, members: [Member], object_type: ObjectType) {
   claim marks_in(@problems) == marks_in(old @problems)
+  claim tracks_structure(old @problems, @problems, has_right_names(members, object_type.family))
 
   var seen = Set<Text>()
-  for member in members {
+  for i, member in members {
+    invariant every known: Text {
+      seen.has(known) == (is_defined(known) and members[..i].any(each => each.name == known))
+    }
+
+    invariant tracks_structure(
+      old @problems,
+      @problems,
+      has_right_names(members[..i], object_type.family),
+    )
+
     name = member.name
     if name == "crs" {
       message = `"crs" is obsolete, and coordinates are always WGS 84 longitude and latitude`
@@ -164,6 +184,14 @@ fn Checker.check_collection(edit self, object: Value, name: Str, slot: Slot) {
         []
       }
 
+  claim tracks_structure(
+    old @problems,
+    @problems,
+    member_of(object, name) is some(list)
+      and list.content is :array(items)
+      and are_sound(items, slot.family),
+  )
+
   list = @required(object, name) else return
   :array(items) =
     list.content else return @problems.push(wrong_value(list, "\"{name}\"", "an array"))
@@ -171,6 +199,7 @@ fn Checker.check_collection(edit self, object: Value, name: Str, slot: Slot) {
   for index, item in items {
     invariant marks_in(@problems)
       == marks_in(old @problems) + marks_due(parts_in_all(items[..index], slot is :feature), @park)
+    invariant tracks_structure(old @problems, @problems, are_sound(items[..index], slot.family))
 
     first_problem = @problems.size
     _ = @check_object(item, slot)
@@ -181,6 +210,7 @@ fn Checker.check_collection(edit self, object: Value, name: Str, slot: Slot) {
 // Counts the feature, and names it in the problems that were found inside it.
 fn Checker.finish_feature(edit self, feature: Value, number: Int, first_problem: Size) {
   claim marks_in(@problems) == marks_in(old @problems)
+  claim tracks_structure(old @problems, @problems, true)
 
   @feature_count += 1
   label = feature_label(feature, number)
@@ -211,6 +241,14 @@ fn Checker.check_feature(edit self, feature: Value) {
         []
       }
 
+  claim tracks_structure(
+    old @problems,
+    @problems,
+    has_id_and_properties(feature)
+      and member_of(feature, "geometry") is some(geometry)
+      and (geometry.content is :null or is_sound(geometry, :geometry)),
+  )
+
   if feature.get("id") is some(id) and id.content is not :string(_) | :number(_) {
     @problems.push(wrong_value(id, `"id"`, "a string or a number"))
   }
@@ -235,6 +273,12 @@ fn Checker.check_coordinates(edit self, geometry: Value, shape: Shape) {
         []
       }
 
+  claim tracks_structure(
+    old @problems,
+    @problems,
+    member_of(geometry, "coordinates") is some(value) and has_shape(value, shape),
+  )
+
   value = @required(geometry, "coordinates") else return
   checked = coordinates.check(value, shape, @park)
   @problems.append(checked.problems)
@@ -246,6 +290,7 @@ fn Checker.required(edit self, object: Value, name: Str) -> read Value? {
   from object
   claim identical(result, member_of(object, name))
   claim marks_in(@problems) == marks_in(old @problems)
+  claim tracks_structure(old @problems, @problems, result is not none)
 
   value = object.get(name)
   if value is none {
