@@ -11,7 +11,7 @@ pub table Fault       | kind: Kind    | finding: Str {
   outside_park        | :outside_park | "is outside the park's bounds"
 }
 
-spec fn is_on_globe(longitude: Angle?, latitude: Angle?) -> Bool {
+pub spec fn is_on_globe(longitude: Angle?, latitude: Angle?) -> Bool {
   longitude is not none and latitude is some(angle) and -90 * degree <= angle <= 90 * degree
 }
 
@@ -19,12 +19,15 @@ spec fn is_in_park(longitude: Angle?, latitude: Angle?, park: Bounds?) -> Bool {
   park is some(bounds) and point_at(longitude, latitude) is some(point) and bounds.contains(point)
 }
 
+pub spec fn has_swap_evidence(first: Angle?, second: Angle?, park: Bounds?) -> Bool {
+  (not is_on_globe(first, second) and is_on_globe(second, first))
+    or (not is_in_park(first, second, park) and is_in_park(second, first, park))
+}
+
 // Takes a position's first two numbers, each of which is none if it's beyond 180 degrees.
 pub fn judge(first: Angle?, second: Angle?, park: Bounds?) -> Fault? {
   // It's called swapped just when there's one of the two kinds of evidence.
-  claim (result is some(fault) and fault.kind is :swapped)
-    == ((not is_on_globe(first, second) and is_on_globe(second, first))
-      or (not is_in_park(first, second, park) and is_in_park(second, first, park)))
+  claim (result is some(fault) and fault.kind is :swapped) == has_swap_evidence(first, second, park)
 
   // Nobody is told to reverse a position that's right, or to move one off the globe.
   claim (result is none)

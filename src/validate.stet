@@ -4,7 +4,12 @@ import ./bounds { Bounds }
 import ./marks { marks_due, marks_in, reordering_keeps_marks }
 import ./objects
 import ./problem { Problem }
+import ./promises {
+  blames_only_backward_rings, has_evidence_for_each_swap, is_faulty, marks_keep_promises,
+  never_joins_parts, reports_each_unclosed_ring,
+}
 import ./report { Report, locate, problems_in }
+import ./structure { has_structure_error, is_sound }
 import ./syntax
 
 const byte_order_mark: [u8; 3] = [0xef, 0xbb, 0xbf]
@@ -16,6 +21,20 @@ pub fn validate(file: [u8], park: Bounds? = none) -> Report {
   // no other is. Parsing is only tested.
   claim if read_tree(text) returns root {
     is_permutation(marks_in(problems_in(result.findings)), marks_due(parts_in(root, false), park))
+  }
+
+  claim if read_tree(text) returns root {
+    (problems, parts) = (problems_in(result.findings), parts_in(root, false))
+    reports_each_unclosed_ring(problems, parts)
+      and blames_only_backward_rings(problems, parts, park)
+      and has_evidence_for_each_swap(problems, parts, park)
+      and never_joins_parts(problems, parts)
+  }
+
+  // A map passes just when it's JSON, its structure is sound, and no part of it is faulty.
+  claim if read_tree(text) returns root {
+    result.passes()
+      == (is_sound(root, none) and not parts_in(root, false).any(part => is_faulty(part, park)))
   }
 
   claim if read_tree(text) fails _ { not result.passes() }
@@ -40,6 +59,8 @@ pub fn validate(file: [u8], park: Bounds? = none) -> Report {
   spec found = problems
   findings = locate(problems, bytes, root)
   proof reordering_keeps_marks(problems_in(findings), found)
+  proof marks_keep_promises(problems_in(findings), parts_in(root, false), park)
+  prove has_structure_error(problems_in(findings)) == not is_sound(root, none)
   Report { findings, feature_count: checked.feature_count }
 }
 
