@@ -94,7 +94,8 @@ fn uniform_depth(value: Value) -> Int? {
   if value.content is :number(_) { return 0 }
   :array(items) = value.content else return none
   depth = try uniform_depth(try items.first())
-  if items[1..].all(item => uniform_depth(item) == depth) { depth + 1 } else { none }
+  if not items[1..].all(item => uniform_depth(item) == depth) { return none }
+  depth.checked_add(1) else panic("the parser limits nesting")
 }
 
 fn Checker.check_line(edit self, line: Value) {

@@ -7,6 +7,7 @@ pub type Cursor {
   pub readonly line: Int = 1,
   pub readonly column: Int = 1,
 }
+  claim 1 <= @line <= @offset + 1, 1 <= @column <= @offset + 1
 
 pub fn Cursor.new() -> Cursor { Cursor {} }
 

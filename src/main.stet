@@ -1,6 +1,8 @@
 // parkcheck [--bounds W,S,E,N] [FILE]...
 //
 // Reads each map, and prints its report. Only this module touches the outside world.
+must only panic explicitly
+
 import cli
 import io
 import system

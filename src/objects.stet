@@ -71,6 +71,7 @@ fn Checker.check_object(edit self, object: Value, slot: Slot) -> ObjectType? {
   claim marks_in(@problems)
     == marks_in(old @problems) + marks_due(parts_in(object, slot is :feature), @park)
   claim tracks_structure(old @problems, @problems, is_sound(object, slot.family))
+  claim @problems.size >= old @problems.size
 
   :object(members) = object.content else {
     @problems.push(wrong_value(object, slot.subject, "an object"))
@@ -184,6 +185,8 @@ fn Checker.check_collection(edit self, object: Value, name: Str, slot: Slot) {
         []
       }
 
+  claim @problems.size >= old @problems.size
+
   claim tracks_structure(
     old @problems,
     @problems,
@@ -209,6 +212,7 @@ fn Checker.check_collection(edit self, object: Value, name: Str, slot: Slot) {
 
 // Counts the feature, and names it in the problems that were found inside it.
 fn Checker.finish_feature(edit self, feature: Value, number: Int, first_problem: Size) {
+  require first_problem <= @problems.size
   claim marks_in(@problems) == marks_in(old @problems)
   claim tracks_structure(old @problems, @problems, true)
 
@@ -240,6 +244,8 @@ fn Checker.check_feature(edit self, feature: Value) {
       } else {
         []
       }
+
+  claim @problems.size >= old @problems.size
 
   claim tracks_structure(
     old @problems,

@@ -33,6 +33,7 @@ pub fn locate(take problems: List<Problem>, text: [u8], root: read Value?) -> Li
       and (cursor.line, cursor.column) == place_after(text[..cursor.offset])
     invariant every finding in findings { finding.is_located_in(text) }
 
+    if problem.offset > text.size { panic("a problem's offset is within the text") }
     cursor.advance(text, problem.offset)
     path = root?.path_to(problem.offset) else ""
     findings.push(Finding { problem, line: cursor.line, column: cursor.column, path })

@@ -3,6 +3,7 @@ import tasks
 import ./helpers { collection, feature, geometry }
 import ./planted { Mistake, Park, Plan }
 import ./problem { Kind }
+import ./syntax { Value }
 
 // A rectangle's edges. All are in a park that crosses the antimeridian, and two of them touch it.
 table Lot          | west: Str | east: Str {
@@ -100,4 +101,55 @@ test "a damaged map gets a report, and doesn't hang the checker" (place: u16, ne
     limits: tasks.Limits { cpu: :total(1s), memory: 1 << 28 },
     () => validate(map, park).findings.size,
   )
+}
+
+const odd_values: List<Text> = [
+  "null",
+  "true",
+  "7",
+  "1e999",
+  `"Point"`,
+  `"Feature"`,
+  `"GeometryCollection"`,
+  "[]",
+  "[[]]",
+  "[1]",
+  "[1, 2]",
+  "[[1, 2]]",
+  "[[[1, 2], 3]]",
+  `{}`,
+  `{"type": "Polygon"}`,
+]
+
+// Damage to one byte seldom gets past the parser, so this damages the tree.
+test "with any one value replaced, a map is still checked, and each problem is in its feature" {
+  text = sample.utf8() else panic("the sample is UTF-8")
+  for (start, end) in spans(syntax.parse(text), text) {
+    for odd in odd_values {
+      for finding in validate("{text[..start]}{odd}{text[end..]}", park).findings {
+        expect finding.problem.kind is not :not_json
+        if finding.path.strip_prefix("features[")?.cut(']') is some((index, _)) {
+          number = (index.to_int() else panic("a path's index is a number")) + 1
+          expect finding.problem.feature?.starts_with("feature {number}") == true
+        } else {
+          is_lone_feature = text[start..].starts_with(`"FeatureCollection"`) and odd == `"Feature"`
+          expect finding.problem.feature == if is_lone_feature { "feature 1" } else { none }
+        }
+      }
+    }
+  }
+}
+
+// Where this value starts and ends, and each one inside it.
+fn spans(value: Value, text: Str) -> List<(Int, Int)> {
+  inner: List<(Int, Int)> = match value.content {
+    :array(items) => items.flat_map(item => spans(item, text))
+    :object(members) => members.flat_map(member => spans(member.value, text))
+    else => []
+  }
+
+  // Read from here, the text stops being JSON just after the value.
+  var end = text.size
+  _ = syntax.parse(text[value.offset..]) catch e { end = value.offset + e.offset }
+  [(value.offset, end)] + inner
 }

@@ -20,7 +20,7 @@ pub fn winding_of(points: [Point]) -> Winding {
   claim (result is :clockwise) == (twice_area(points) < 0)
 
   var previous = points.last() else return :flat
-  var total: i128 = 0  // This has room for billions of points.
+  var total: i128 = 0
   for at, point in points {
     invariant previous == points[if at == 0 { points.size - 1 } else { at - 1 }]
     invariant total
@@ -30,7 +30,8 @@ pub fn winding_of(points: [Point]) -> Winding {
         swept(points[..at]) + cross(points[points.size - 1], points[0])
       }
 
-    total += i128(previous.longitude) * point.latitude - i128(point.longitude) * previous.latitude
+    term = i128(previous.longitude) * point.latitude - i128(point.longitude) * previous.latitude
+    total = total.checked_add(term) else panic("a ring has fewer than five billion points")
     previous = point
   }
 
