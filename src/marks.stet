@@ -95,6 +95,7 @@ pub proof fn reordering_keeps_marks(a: [Problem], b: [Problem]) {
   claim is_permutation(marks_in(a), marks_in(b))
 
   prove every mark: Mark { marks_in(a).count_of(mark) == marks_in(b).count_of(mark) } by {
+    // Each side counts problems, and a count doesn't depend on their order.
     count_marks(a, mark)
     count_marks(b, mark)
   }

@@ -31,7 +31,6 @@ pub fn locate(take problems: List<Problem>, text: [u8], root: read Value?) -> Li
     invariant identical(problems_in(findings), sorted[..i])
     invariant cursor.offset <= text.size
       and (cursor.line, cursor.column) == place_after(text[..cursor.offset])
-    invariant every finding in findings { finding.is_located_in(text) }
 
     if problem.offset > text.size { panic("a problem's offset is within the text") }
     cursor.advance(text, problem.offset)

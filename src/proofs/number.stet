@@ -38,9 +38,6 @@ proof fn scaled_alike(a: Int, a_zeros: Int, b: Int, b_zeros: Int) {
 
   claim (a * pow10(a_zeros) == b * pow10(b_zeros)) == (a == b and a_zeros == b_zeros)
 
-  prove if a_zeros > 0 { a * pow10(a_zeros) == 10 * (a * pow10(a_zeros - 1)) }
-  prove if b_zeros > 0 { b * pow10(b_zeros) == 10 * (b * pow10(b_zeros - 1)) }
-
   if a_zeros > 0 and b_zeros > 0 { scaled_alike(a, a_zeros - 1, b, b_zeros - 1) }
 }
 
@@ -49,16 +46,12 @@ proof fn trimmed_digits_are_unique(digits: [u8]) {
 
   claim value_of_digits(digits, 10) % 10 != 0 and value_of_digits(digits, 10) > 0
   claim digits == decimal(value_of_digits(digits, 10))
-
-  one_decimal(digits)
 }
 
 proof fn scale_twice(n: Int, first: Int, second: Int) {
   require first >= 0
 
   claim n * pow10(first) * pow10(second) == n * pow10(first + max(second, 0))
-
-  pow10_of_sum(first, max(second, 0))
 }
 
 proof fn normal_forms_are_unique(x: Exact, first: NonZero?, y: Exact, second: NonZero?) {
@@ -66,15 +59,9 @@ proof fn normal_forms_are_unique(x: Exact, first: NonZero?, y: Exact, second: No
 
   claim (first == second) == x.equals(y)
 
-  if first is some(a) {
-    trimmed_digits_are_unique(a.digits)
-    prove x.coefficient != 0
-  }
+  if first is some(a) { trimmed_digits_are_unique(a.digits) }
 
-  if second is some(b) {
-    trimmed_digits_are_unique(b.digits)
-    prove y.coefficient != 0
-  }
+  if second is some(b) { trimmed_digits_are_unique(b.digits) }
 
   if first is some(a) and second is some(b) {
     m = signed(a.is_negative, value_of_digits(a.digits, 10))
@@ -85,7 +72,6 @@ proof fn normal_forms_are_unique(x: Exact, first: NonZero?, y: Exact, second: No
     scale_twice(n, b_zeros, -gap)
     scaled_alike(m, a_zeros + max(gap, 0), n, b_zeros + max(-gap, 0))
     a.exponent.equals_by_value(b.exponent)
-    prove x.equals(y) == (m == n and a.exponent.value() == b.exponent.value())
   }
 }
 
@@ -134,16 +120,7 @@ proof fn leading_with_cut(digits: [u8], cut: Int) {
   claim leading(digits, digits.size - cut) * pow10(cut) <= value_of_digits(digits, 10)
   claim value_of_digits(digits, 10) < (leading(digits, digits.size - cut) + 1) * pow10(cut)
 
-  if cut == 0 {
-    leading_with_zeros(digits, 0)
-  } else {
-    leading_with_cut(digits, cut - 1)
-    (short, long) = (leading(digits, digits.size - cut), leading(digits, digits.size - cut + 1))
-    prove 10 * short <= long <= 10 * short + 9
-    prove pow10(cut) == 10 * pow10(cut - 1)
-    prove 10 * short * pow10(cut - 1) <= long * pow10(cut - 1)
-    prove (long + 1) * pow10(cut - 1) <= 10 * (short + 1) * pow10(cut - 1)
-  }
+  if cut == 0 { leading_with_zeros(digits, 0) } else { leading_with_cut(digits, cut - 1) }
 }
 
 // How many of its digits are worth 10^-places or more.
@@ -176,6 +153,5 @@ proof fn clamping_is_harmless(numeral: Numeral, places: Int, count: Int) {
   if numeral.count_to(places) > count {
     leading_grows(numeral.digits(), count, numeral.count_to(places))
     leading_with_zeros(numeral.digits(), enough_zeros)
-    prove pow10(enough_zeros) == 1_000_000_000_000_000_000
   }
 }

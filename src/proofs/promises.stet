@@ -31,7 +31,6 @@ proof fn mark_is_reported(problems: [Problem], parts: [Part], park: Bounds?, mar
       and any problem in problems { problem.kind == mark.kind and problem.offset == mark.offset })
     == any part in parts { part_marks(part, park).has(mark) }
 
-  permutation_count_of(marks_in(problems), marks_due(parts, park), mark)
   mark_has_problem(problems, mark)
   mark_has_part(parts, park, mark)
 }
@@ -136,11 +135,9 @@ proof fn part_is_answered(problems: [Problem], parts: [Part], park: Bounds?, par
     mark_is_reported(problems, parts, park, gap)
   } else if part.positions.find_where(value => looks_swapped(value, park) or is_off_globe(value))
       is some(index) {
-    fault_means(part.positions[index], park)
     fault_has_place_mark(part.positions, park, index)
     if place_marks(part.positions, park).first_where(each => each.kind.severity is :error)
         is some(mark) {
-      prove part_marks(part, park).has(mark)
       mark_is_reported(problems, parts, park, mark)
     }
   }
