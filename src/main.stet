@@ -8,6 +8,7 @@ import io
 import system
 import ./bounds { Bounds }
 import ./globe { degree }
+import ./report { Report }
 import ./validate { validate }
 
 // Checks GeoJSON maps (RFC 7946), and reports each problem and where it is. With no FILE, or with
@@ -37,6 +38,7 @@ fn check_file(file: cli.File?, park: Bounds?) -> Outcome {
     any validate(bytes, bounds) returned report {
       bounds == park
         and report.passes() == (result is :passed)
+        and Report.each_line(report) returned _
         and any io.Reader.read_all returned contents { contents == bytes }
     }
   }
@@ -80,9 +82,13 @@ fn main() -> u8 {
     every check_file returned outcome { outcome is :passed }
   }
 
-  // Each file that's named is checked, against the bounds that were given.
+  // Each file that's named is checked, or else standard input, against the bounds that were given.
   claim after cli.read<Options> returned options {
     read_park failed _ or every file in options.files { check_file(file: file.file()) called }
+  }
+
+  claim after cli.read<Options> returned options {
+    read_park failed _ or options.files.size > 0 or check_file(file: none) called
   }
 
   claim before check_file(_, park) { last read_park returned given and given == park }

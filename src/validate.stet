@@ -17,8 +17,8 @@ const byte_order_mark: [u8; 3] = [0xef, 0xbb, 0xbf]
 pub fn validate(file: [u8], park: Bounds? = none) -> Report {
   spec text = file.strip_prefix(byte_order_mark) else file
 
-  // Each unclosed or backward ring, misplaced position and unsplit crossing is reported once, and
-  // no other is. Parsing is only tested.
+  // On closure, direction, places and crossings, the report has just what marks.stet says is due.
+  // Parsing is only tested.
   claim if read_tree(text) returns root {
     is_permutation(marks_in(problems_in(result.findings)), marks_due(parts_in(root, false), park))
   }
