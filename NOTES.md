@@ -8,6 +8,8 @@
   globe. `[500000, 4649776]` and `[120, 95]` are errors, but aren't called swapped.
 - **What about a line that crosses the antimeridian without being split?** RFC 7946 draws it the
   long way round, and only says that it should be cut. So it gets a warning.
+- **Which feature is a problem in, if a Feature stands where a geometry belongs?** The one around
+  it. In a map that's a bare GeometryCollection there's none, so only the line and path are given.
 
 ## Rules that must always hold
 1. A ring that doesn't end exactly where it starts is always an error, however small the gap.
@@ -24,7 +26,8 @@
 ## Other rules
 - A ring's ends are compared as exact decimals, with their altitudes. `1.0` equals `1`, but gets a
   warning, since the RFC says that the ends should be written alike.
-- Every other check rounds coordinates to 12 decimal places, so `180.00000000000006` is in range.
+- Every other check rounds coordinates to 12 decimal places, with a half going away from zero, so
+  `180.00000000000006` is in range.
 - A ring's direction isn't judged while it's too short, has an unsplit crossing, or has a position
   that's malformed, swapped or out of range. An unclosed ring is judged as if a straight edge
   closed it.

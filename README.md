@@ -67,20 +67,39 @@ its parts is checked by itself.
 A map is held in memory. One of 100 MB took about a second and 600 MB.
 
 ## What's proved, and what's tested
-These are proved for every input, of the functions that decide them:
-- Given a ring's two ends, it's an error just when they differ in length or in any number. Comparing
-  two numbers exactly is only tested.
-- Given a ring's points, it's called backward just when its signed area has the wrong sign for its
-  role, and that's only ever a warning. Reversing a ring flips that sign.
-- A position is called swapped just when there's one of the two kinds of evidence. One that's in the
-  park, or on the globe if there are no bounds, is never reported as misplaced.
-- Bounds across the antimeridian hold their two sides, and none of the globe between them. An edge
-  that keeps to one side of the antimeridian and the prime meridian is never called a crossing.
-- A report passes just when it has no error.
+The proofs start from the tree that the JSON reader makes, and end at the list of problems and the
+exit code. They hold for every map and every park, in a run that doesn't crash.
 
-The rest is only tested: reading JSON and numbers, the rules on members and bboxes, that every ring
-and position reaches the functions above, that split parts stay apart, the features, lines and
-columns in the report, the exit codes, and that damaged files don't crash it. The tests include
-generated maps with planted mistakes, and a comparison with another JSON reader.
+- **The verdict.** A map passes just when it can be parsed, its structure is sound, every ring is
+  closed, and no position is off the globe or looks swapped. So a backward ring or the antimeridian
+  never fails it. src/structure.stet says what's sound: types, members, nesting, lengths and bboxes.
+- **Closure.** A ring is reported as unclosed, at its last position, just when its ends differ in
+  length or in the exact value of a number. If an end isn't a position, that's the error instead.
+- **Direction.** A ring is called backward just when its signed area has the wrong sign for its
+  role, unless it's one that NOTES.md says isn't judged. Reversing a ring flips that sign.
+- **Swaps.** A position is called swapped just when there's one of the two kinds of evidence, and
+  neighbors with the same fault are reported at the first. Angles are rounded correctly to 12 places.
+- **The antimeridian.** Each part of a split feature is judged by itself. A crossing is only reported
+  between neighbors in one line or ring, and never in a part that keeps to one side. Bounds across
+  the antimeridian hold their two sides, and none of the globe between them.
+- **Coverage.** All of that holds for every geometry, in any Feature or collection. The walk doesn't
+  enter an object of unknown type, a forbidden or foreign member, or the earlier of two repeated
+  members. Each of those but a foreign member fails the map.
+- **The report.** Sorting loses no problem, and each one's line and column are those of the byte
+  offset that it was given.
+- **The exit code.** Unless the command line is refused, each file that's named is checked. The code
+  is the worst of theirs, and is 0 only if each was read and passed, and printing didn't fail. No
+  file is ever changed, which the limits in package.stet also enforce as it runs.
 
-As it runs, the limits in package.stet let it read the files that you name, and write none.
+These are only tested:
+- Reading JSON and its offsets, which is compared with another reader, and splitting `--bounds` at
+  its commas.
+- Which error a malformed map gets and where, and the warnings other than `backward-ring`,
+  `outside-park` and `unsplit-crossing`. That includes whether a bbox covers its object.
+- Each problem's feature, path and wording, the counts, and the text that's printed.
+- That no file crashes it. No index or arithmetic in this project's code can fail, apart from counts
+  that would have to pass 2^63. But a few assumptions, such as that an offset is within the file,
+  are checked at run time by a `panic`, and no proof covers the libraries, memory or the stack.
+
+The tests include generated maps of every type of geometry, with planted mistakes whose features,
+lines, columns and paths are compared, and maps with damaged bytes or values.
