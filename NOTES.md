@@ -35,4 +35,6 @@
 - Bounds that cross the antimeridian and cover over half the globe are used as given, with a note on
   standard error, since west and east were probably mixed up.
 - A bbox may be larger than it needs to be, even one from -180 to 180 on a split feature.
+- `coordinates` on a GeometryCollection, and `geometries` on another geometry, count as foreign
+  members, since the RFC doesn't forbid them there. So they aren't checked.
 - A geometry whose coordinates are `[]` is accepted, as the RFC allows.

@@ -43,6 +43,7 @@ fn check_file(file: cli.File?, park: Bounds?) -> Outcome {
     }
   }
 
+  claim io.reader_or_stdin called
   claim before io.reader_or_stdin(path) { path == file?.path() }
 
   bytes = io.reader_or_stdin(file?.path()).read_all() catch e {
@@ -83,6 +84,7 @@ fn main() -> u8 {
   }
 
   // Each file that's named is checked, or else standard input, against the bounds that were given.
+  claim cli.read<Options> called
   claim after cli.read<Options> returned options {
     read_park failed _ or every file in options.files { check_file(file: file.file()) called }
   }

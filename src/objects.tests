@@ -68,6 +68,11 @@ test "foreign members are left alone, apart from crs" {
   expect kinds(feature_with(`"crs": {}`)) == [:obsolete_crs]
 }
 
+test "one geometry's member is foreign to another" {
+  expect kinds(`{"type": "Point", "coordinates": [1, 2], "geometries": [7]}`) == []
+  expect kinds(`{"type": "GeometryCollection", "geometries": [], "coordinates": [1, 100]}`) == []
+}
+
 test "a repeated member can't hide a problem" {
   expect kinds(feature_with(`"geometry": {"type": "Polygon"}`)) == [:repeated_member]
   expect kinds(feature_with(`"\u0074ype": "Point"`)) == [:repeated_member]
