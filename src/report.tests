@@ -40,3 +40,26 @@ test "a name can't control the terminal, forge a line or swamp the report" {
     map: failed: 1 feature, 1 error, 0 warnings
     """
 }
+
+fn named(name: Str, shape: Str) -> Text {
+  "\{\"type\": \"Feature\", \"properties\": \{\"name\": \"{name}\"}, \"geometry\": {shape}}"
+}
+
+test "when one map is pasted into another, a problem still names its own feature" {
+  pasted = collection([named("Bench", "null"), named("Pond", "7")])
+  expect printed(collection([pasted, named("Lawn", "7")])) == """
+    map:2:10: error: a feature belongs here, but this is a FeatureCollection [wrong-type]
+        at features[0].type
+    map:4:65: error: feature 2 "Pond": a geometry must be an object, but this is a number [wrong-value]
+        at features[0].features[1].geometry
+    map:6:65: error: feature 3 "Lawn": a geometry must be an object, but this is a number [wrong-value]
+        at features[1].geometry
+    map: failed: 3 features, 3 errors, 0 warnings
+    """
+}
+
+test "a feature that's in a GeometryCollection by mistake is still named" {
+  report = validate("\{\"type\": \"GeometryCollection\", \"geometries\": [{named("Pond", "7")}]}")
+  expect report.findings.map(found => found.problem.feature) == List.filled(2, `feature 1 "Pond"`)
+  expect report.feature_count == 1
+}
