@@ -1,4 +1,5 @@
 import ./helpers { collection, feature, geometry, kinds, messages }
+import ./validate { validate }
 
 const bench = geometry("Point", "[1, 2]")
 
@@ -82,4 +83,58 @@ test "the deepest map that can be read can be checked" {
   var map = geometry("Point", "[]")
   for _ in 0..255 { map = geometries(map) }
   expect kinds(map) == List.filled(254, Kind.nested_collection)
+}
+
+// Objects inside one another, whether they belong there or not.
+type Nest = bench | feature(Nest) | features(List<Nest>) | geometries(List<Nest>)
+
+// Each object begins a line and has a problem on it. `owners` has the feature that each line is in.
+type NestedMap { text: Text = "", owners: List<Text?> = [], feature_count: Int = 0 }
+
+fn NestedMap.add(edit self, nest: Nest, around: Text?, is_listed: Bool) {
+  id = @owners.size
+  var owner = around
+  if around is none and (nest is :feature(_) or (is_listed and nest is not :features(_))) {
+    @feature_count += 1
+    owner = "feature {@feature_count} (id {id})"
+  }
+
+  @text.add("{if id > 0 { "\n" } else { "" }}\{\"crs\": null, \"id\": {id}, \"type\": ")
+  @owners.push(owner)
+  match nest {
+    :bench => @text.add(`"Point", "coordinates": [1, 2]`)
+    :feature(inner) => {
+      @text.add(`"Feature", "properties": null, "geometry": `)
+      @add(inner, owner, is_listed: false)
+    }
+    :features(items) => {
+      @text.add(`"FeatureCollection", "features": `)
+      @add_all(items, owner, are_listed: true)
+    }
+    :geometries(items) => {
+      @text.add(`"GeometryCollection", "geometries": `)
+      @add_all(items, owner, are_listed: false)
+    }
+  }
+
+  @text.add("}")
+}
+
+fn NestedMap.add_all(edit self, items: [Nest], around: Text?, are_listed: Bool) {
+  @text.add("[")
+  for i, item in items {
+    if i > 0 { @text.add(",") }
+    @add(item, around, is_listed: are_listed)
+  }
+
+  @text.add("]")
+}
+
+test "however objects are nested, each problem names the feature that it's in" (nest: Nest) {
+  var map = NestedMap {}
+  map.add(nest, none, is_listed: false)
+  report = validate(map.text)
+  expect report.findings.count(found => found.problem.kind is :obsolete_crs) == map.owners.size
+  for found in report.findings { expect found.problem.feature == map.owners[found.line - 1] }
+  expect report.feature_count == map.feature_count
 }
