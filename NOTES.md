@@ -8,8 +8,6 @@
   globe. `[500000, 4649776]` and `[120, 95]` are errors, but aren't called swapped.
 - **What about a line that crosses the antimeridian without being split?** RFC 7946 draws it the
   long way round, and only says that it should be cut. So it gets a warning.
-- **Which feature is a problem in, if a Feature stands where a geometry belongs?** The one around
-  it. In a map that's a bare GeometryCollection there's none, so only the line and path are given.
 
 ## Rules that must always hold
 1. A ring that doesn't end exactly where it starts is always an error, however small the gap.
@@ -37,4 +35,7 @@
 - A bbox may be larger than it needs to be, even one from -180 to 180 on a split feature.
 - `coordinates` on a GeometryCollection, and `geometries` on another geometry, count as foreign
   members, since the RFC doesn't forbid them there. So they aren't checked.
+- Features are numbered in the order of the file, even in a collection that's misplaced. Anything
+  but a FeatureCollection in a list of features counts as one. A feature that's misplaced inside
+  another is reported as part of the outer one.
 - A geometry whose coordinates are `[]` is accepted, as the RFC allows.

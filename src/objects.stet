@@ -59,8 +59,8 @@ pub fn check(root: Value, park: Bounds?) -> Checked {
   claim has_structure_error(result.problems) == not is_sound(root, none)
 
   var checker = Checker { park }
-  if checker.check_object(root, :top) is some(:feature) {
-    checker.finish_feature(root, number: 1, first_problem: 0)
+  if is_feature(checker.check_object(root, :top), :top) {
+    checker.finish_feature(root, features_before: 0, first_problem: 0)
   }
 
   Checked { problems: checker.problems, feature_count: checker.feature_count }
@@ -204,20 +204,31 @@ fn Checker.check_collection(edit self, object: Value, name: Str, slot: Slot) {
       == marks_in(old @problems) + marks_due(parts_in_all(items[..index], slot is :feature), @park)
     invariant tracks_structure(old @problems, @problems, are_sound(items[..index], slot.family))
 
-    first_problem = @problems.size
-    _ = @check_object(item, slot)
-    if slot is :feature { @finish_feature(item, index + 1, first_problem) }
+    (features_before, first_problem) = (@feature_count, @problems.size)
+    if is_feature(@check_object(item, slot), slot) {
+      @finish_feature(item, features_before, first_problem)
+    }
   }
 }
 
+// Whether the report calls an object a feature. A FeatureCollection never is one, so that the
+// features in it keep their names.
+table is_feature(checked_as: ObjectType?, slot: Slot) -> Bool {
+  some(:feature)            | _        => true
+  some(:feature_collection) | _        => false
+  _                         | :feature => true
+  _                         | _        => false
+}
+
 // Counts the feature, and names it in the problems that were found inside it.
-fn Checker.finish_feature(edit self, feature: Value, number: Int, first_problem: Size) {
+fn Checker.finish_feature(edit self, feature: Value, features_before: Int, first_problem: Size) {
   require first_problem <= @problems.size
   claim marks_in(@problems) == marks_in(old @problems)
   claim tracks_structure(old @problems, @problems, true)
 
+  @feature_count = features_before  // One that's misplaced inside this one is just part of it.
   @feature_count += 1
-  label = feature_label(feature, number)
+  label = feature_label(feature, @feature_count)
   for edit problem in @problems[first_problem..] { problem.feature = label }
 }
 
