@@ -76,3 +76,10 @@ test "a ring with no area is neither forward nor backward" {
 test "swapping mirrors a ring, so a swapped ring isn't also called backward" {
   expect kinds(polygon("[[47, -122], [47, -121], [48, -121], [47, -122]]")) == [:swapped]
 }
+
+test "a sliver that's left by clipping isn't given the wrong direction" {
+  // By exact arithmetic, a, b, c is counterclockwise. Rounded to 12 places, it's clockwise.
+  (a, c) = ("[-122.292785, 47.602288]", "[-122.29184, 47.603189]")
+  b = "[-122.29275609246602, 47.60231556157471]"
+  expect kinds(polygon(each("[{a}, {b}, {c}, {a}]", "[{a}, {c}, {b}, {a}]"))) == [:flat_ring]
+}
