@@ -83,3 +83,37 @@ test "a sliver that's left by clipping isn't given the wrong direction" {
   b = "[-122.29275609246602, 47.60231556157471]"
   expect kinds(polygon(each("[{a}, {b}, {c}, {a}]", "[{a}, {c}, {b}, {a}]"))) == [:flat_ring]
 }
+
+// These are in units of 10^-15 of a degree, so rounding moves a corner by up to 500.
+type Step = Int where -5_000_000 <= it <= 5_000_000
+type Wobble = Int where -4_000 <= it <= 4_000
+type Steps = Int where -9 <= it <= 9
+
+// A corner that's near a straight line, some number of steps along it.
+data NearLine { steps: Steps, east: Wobble, north: Wobble }
+data ThinRing { east: Step, north: Step, start: [NearLine; 3], rest: List<NearLine>, role: Role }
+
+test "however thin a ring is, it's never given the wrong direction" (ring: ThinRing) {
+  corners = (copy ring.start[..] + ring.rest + [ring.start[0]]).map(
+    near => (near.steps * ring.east + near.east, near.steps * ring.north + near.north)
+  )
+  var area = 0, length = 0
+  for i in 1..corners.size {
+    ((x, y), (next_x, next_y)) = (corners[i - 1], corners[i])
+    area += x * next_y - next_x * y
+    length += (next_x - x).abs() + (next_y - y).abs() + 1_000
+  }
+
+  positions = corners.map(((x, y)) => {
+    "[{x - 122_300_000_000_000_000}e-15, {y + 47_600_000_000_000_000}e-15]"
+  })
+
+  written = "[{positions.join(", ")}]"
+  found = kinds(polygon(if ring.role is :outer { written } else { "{outer}, {written}" }))
+
+  // Only a ring that's a few units of the 12th place thick may go without a direction.
+  if area.abs() > 4_000 * length or found != [:flat_ring] {
+    expect area != 0
+    expect found == if (area > 0) == (ring.role is :outer) { [] } else { [:backward_ring] }
+  }
+}
