@@ -29,6 +29,8 @@
 - A ring's direction isn't judged while it's too short, has an unsplit crossing, or has a position
   that's malformed, swapped or out of range. An unclosed ring is judged as if a straight edge
   closed it.
+- A ring with more than 12 decimal places that's so thin that rounding could have turned it around
+  gets `flat-ring`, whichever way it runs. It has to be about 10^-12 of a degree thick, or less.
 - An unsplit crossing is an edge that spans more than 180° of longitude, unless it runs along a pole.
 - Bounds that cross the antimeridian and cover over half the globe are used as given, with a note on
   standard error, since west and east were probably mixed up.

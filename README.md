@@ -44,7 +44,7 @@ wrong option or a file that can't be read, and 3 if the report couldn't be writt
 | Warning | Meaning |
 |-|-|
 | `backward-ring` | An outer ring runs clockwise, or a hole counterclockwise. |
-| `flat-ring` | A ring's area comes to zero, so it has no direction. |
+| `flat-ring` | A ring's area comes to zero, or it's too thin to tell which way it runs. |
 | `ring-ends-spelling` | A ring's ends are equal but written differently, as `1` and `1.0` are. |
 | `unsplit-crossing` | An edge, such as one from 179 to -179, would be drawn the long way around the globe. |
 | `outside-park` | A position is outside `--bounds` both ways round. |

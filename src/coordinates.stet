@@ -12,11 +12,12 @@ import ./marks {
 import ./order { Fault, judge }
 import ./position { Position }
 import ./problem { Kind, Problem, wrong_value }
-import ./ring { Role, closure_problem, direction_problem }
+import ./ring { Role, closure_problem, direction_problem, sliver_problem }
 import ./structure {
   are_positions, has_shape, has_structure_error, is_line, is_polygon, is_ring, tracks_structure,
 }
 import ./syntax { Value }
+import ./winding { is_thin }
 
 // `depth` is how many arrays enclose each number.
 pub table Shape | depth: Int | example: Str {
@@ -162,8 +163,12 @@ fn Checker.check_direction(
 
   points = vertices.filter_map(vertex => vertex?.point)
   proof points_are_read(vertices, items, @park)
-  if points.size == vertices.size and points.size >= min_ring_positions {
-    if direction_problem(offset, role, points) is some(problem) { @problems.push(problem) }
+  if points.size < vertices.size or points.size < min_ring_positions { return }
+  if is_thin(points)
+      and vertices.any(vertex => vertex is some(found) and found.position.is_rounded()) {
+    @problems.push(sliver_problem(offset))
+  } else if direction_problem(offset, role, points) is some(problem) {
+    @problems.push(problem)
   }
 }
 

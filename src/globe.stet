@@ -1,5 +1,5 @@
 // Places on the globe. Angles are whole numbers, so that geometry on them is exact.
-import ./number { read_rounded, value_of }
+import ./number { has_more_places, read_rounded, value_of }
 
 // One unit is 10^-12 of a degree, or about a ten-thousandth of a millimeter.
 pub const degree = 1_000_000_000_000
@@ -22,6 +22,19 @@ pub fn read_angle(written: Str) -> Angle? {
   claim result == angle_of(written)
 
   Angle.of(try read_rounded(written, places: 12, limit: 180 * degree))
+}
+
+// Whether an angle is written more finely than it's read.
+pub spec fn is_finer_than_unit(written: [u8]) -> Bool {
+  opaque
+
+  value_of(written) is some(value) and value.exponent < -12
+}
+
+pub fn is_rounded(written: Str) -> Bool {
+  claim result == is_finer_than_unit(written)
+
+  has_more_places(written, 12)
 }
 
 // Returns none if there's no such place.

@@ -3,11 +3,12 @@
 import ./anatomy { Part, is_position, numbers_of }
 import ./antimeridian { is_stretched }
 import ./bounds { Bounds }
-import ./globe { Angle, Point, angle_of, point_at }
+import ./globe { Angle, Point, angle_of, is_finer_than_unit, point_at }
 import ./order { Fault, judge }
 import ./problem { Kind, Problem }
 import ./ring { Role, has_gap, is_backward }
 import ./syntax { Value }
+import ./winding { is_sliver }
 
 // A problem without its wording.
 pub data Mark { kind: Kind, offset: Size }
@@ -83,10 +84,18 @@ pub spec fn closure_marks(positions: [Value]) -> [Mark] {
   mark_if(is_open, :unclosed_ring, last.offset)
 }
 
-// A ring has no direction while it's too short, or has a position with no point.
+pub spec fn is_finely_written(position: Value) -> Bool {
+  numbers = numbers_of(position)
+  numbers.size >= 2 and (is_finer_than_unit(numbers[0]) or is_finer_than_unit(numbers[1]))
+}
+
+// A ring has no direction while it's too short, or has a position with no point, or if rounding
+// could have turned it around.
 pub spec fn direction_marks(offset: Size, role: Role, positions: [Value], park: Bounds?) -> [Mark] {
   points = positions.filter_map(position => point_of(position, park))
-  mark_if(points.size == positions.size >= 4 and is_backward(role, points), :backward_ring, offset)
+  is_in_doubt = is_sliver(points) and positions.any(position => is_finely_written(position))
+  has_direction = points.size == positions.size >= 4 and not is_in_doubt
+  mark_if(has_direction and is_backward(role, points), :backward_ring, offset)
 }
 
 pub proof fn reordering_keeps_marks(a: [Problem], b: [Problem]) {

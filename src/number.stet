@@ -160,8 +160,7 @@ pub fn read_rounded(written: Str, places: Places, limit: Limit) -> Int? {
   }
 
   numeral = try Numeral.read(written)
-  power = numeral.power.bytes.parse_size_clamped() else 0
-  point = numeral.whole.size + if numeral.is_power_negative { -power } else { power }
+  point = numeral.whole.size + numeral.clamped_power()
 
   // One more digit than there are places decides the rounding.
   count = (point + places + 1).clamp(0, numeral.whole.size + numeral.fraction.size + enough_zeros)
@@ -180,6 +179,20 @@ pub fn read_rounded(written: Str, places: Places, limit: Limit) -> Int? {
 
   units = (tenths + 5) / 10
   if numeral.is_negative { -units } else { units }
+}
+
+// Whether it's written with more decimal places than this, as 0.250 and 25e-3 are for 2.
+pub fn has_more_places(written: Str, places: Places) -> Bool {
+  claim result == (value_of(written) is some(value) and value.exponent < -places)
+
+  numeral = Numeral.read(written) else return false
+  numeral.fraction.size - numeral.clamped_power() > places
+}
+
+// One that's clamped is still beyond the length of any text.
+inline fn Numeral.clamped_power(self) -> Int {
+  magnitude = @power.bytes.parse_size_clamped() else 0
+  if @is_power_negative { -magnitude } else { magnitude }
 }
 
 // Counts from the first digit, ignoring the point. There are zeros after the last.

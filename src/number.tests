@@ -32,3 +32,8 @@ test "what isn't a number equals only itself" {
   text = each("", "-", ".", "e1", "1e", "1e+", "1.-0", "1.0.0", "1e0e0", "1 ", "--1")
   expect is_same_value(text, text) and not is_same_value(text, each("0", "1"))
 }
+
+test "decimal places are counted after the exponent is applied" {
+  expect has_more_places(each("0.125", "0.250", "25e-3", "0.0125E1", "1e-99999999999999999999"), 2)
+  expect not has_more_places(each("7", "0.25", "25e-2", "0.125e1", "0.125e99999999999999999999"), 2)
+}

@@ -66,3 +66,8 @@ pub fn direction_problem(offset: Size, role: Role, points: [Point]) -> Problem? 
     }
   }
 }
+
+// For a ring that rounding could have turned around.
+pub fn sliver_problem(offset: Size) -> Problem {
+  Problem { offset, kind: :flat_ring, message: "the ring is too thin to tell which way it runs" }
+}

@@ -1,5 +1,5 @@
 // Which way a loop of points runs, on the flat map of longitude and latitude that RFC 7946 uses.
-import ./globe { Angle, Latitude, Point }
+import ./globe { Angle, Latitude, Point, degree }
 
 pub type Winding = counterclockwise | clockwise | flat
 
@@ -15,12 +15,50 @@ pub spec fn twice_area(points: [Point]) -> Int {
   if points.size == 0 { 0 } else { swept(points) + cross(points[points.size - 1], points[0]) }
 }
 
+// The most that rounding an edge's ends to whole units can add to twice the area, or take from it.
+spec fn edge_slack(a: Point, b: Point) -> Int {
+  (a.longitude - b.longitude).abs() + (a.latitude - b.latitude).abs() + 1
+}
+
+spec fn path_slack(path: [Point]) -> Int {
+  if path.size < 2 { return 0 }
+  path_slack(path[..path.size - 1]) + edge_slack(path[path.size - 2], path[path.size - 1])
+}
+
+// Whether the loop is so thin that rounding its points could have turned it around.
+pub spec fn is_sliver(points: [Point]) -> Bool {
+  last = points.last() else return true
+  twice_area(points).abs() <= path_slack(points) + edge_slack(last, points[0])
+}
+
 pub fn winding_of(points: [Point]) -> Winding {
   claim (result is :counterclockwise) == (twice_area(points) > 0)
   claim (result is :clockwise) == (twice_area(points) < 0)
 
-  var previous = points.last() else return :flat
-  var total: i128 = 0
+  total = measure(points).twice_area
+  if total > 0 { :counterclockwise } else if total < 0 { :clockwise } else { :flat }
+}
+
+pub fn is_thin(points: [Point]) -> Bool {
+  claim result == is_sliver(points)
+
+  measures = measure(points)
+  -measures.slack <= measures.twice_area <= measures.slack
+}
+
+data Measures { twice_area: i128, slack: i128 } where slack >= 0
+
+fn measure(points: [Point]) -> Measures {
+  claim result.twice_area == twice_area(points)
+  claim result.slack
+    == if points.last() is some(last) {
+      path_slack(points) + edge_slack(last, points[0])
+    } else {
+      0
+    }
+
+  var previous = points.last() else return Measures { twice_area: 0, slack: 0 }
+  var total: i128 = 0, slack: i128 = 0
   for at, point in points {
     invariant previous == points[if at == 0 { points.size - 1 } else { at - 1 }]
     invariant total
@@ -30,12 +68,24 @@ pub fn winding_of(points: [Point]) -> Winding {
         swept(points[..at]) + cross(points[points.size - 1], points[0])
       }
 
+    invariant slack
+      == if at == 0 {
+        0
+      } else {
+        path_slack(points[..at]) + edge_slack(points[points.size - 1], points[0])
+      }
+
+    invariant 0 <= slack <= at * 541 * degree
+
     term = i128(previous.longitude) * point.latitude - i128(point.longitude) * previous.latitude
     total = total.checked_add(term) else panic("a ring has fewer than five billion points")
+    slack += (previous.longitude - point.longitude).abs()
+      + (previous.latitude - point.latitude).abs()
+      + 1
     previous = point
   }
 
-  if total > 0 { :counterclockwise } else if total < 0 { :clockwise } else { :flat }
+  Measures { twice_area: total, slack }
 }
 
 // The formula's sign is the right way round, for a lot of any size, anywhere on the globe.
