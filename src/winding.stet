@@ -1,4 +1,6 @@
 // Which way a loop of points runs, on the flat map of longitude and latitude that RFC 7946 uses.
+part proofs/winding
+
 import ./globe { Angle, Latitude, Point, degree }
 
 pub type Winding = counterclockwise | clockwise | flat
@@ -86,6 +88,45 @@ fn measure(points: [Point]) -> Measures {
   }
 
   Measures { twice_area: total, slack }
+}
+
+// A place before it was rounded, in units that are some number of times finer than a Point's.
+pub spec data Unrounded { longitude: Int, latitude: Int }
+
+pub spec fn rounds_to(place: Unrounded, point: Point, scale: Int) -> Bool {
+  2 * (place.longitude - scale * point.longitude).abs() <= scale
+    and 2 * (place.latitude - scale * point.latitude).abs() <= scale
+}
+
+spec fn exact_cross(a: Unrounded, b: Unrounded) -> Int {
+  a.longitude * b.latitude - b.longitude * a.latitude
+}
+
+spec fn exactly_swept(path: [Unrounded]) -> Int {
+  if path.size < 2 { return 0 }
+  exactly_swept(path[..path.size - 1]) + exact_cross(path[path.size - 2], path[path.size - 1])
+}
+
+// However many places a loop was written with, it runs the same way as its rounded points, unless
+// they're a sliver.
+pub proof fn rounding_turns_only_slivers(places: [Unrounded], points: [Point], scale: Int) {
+  require scale > 0, places.size == points.size > 0
+  require every i in 0..points.size { rounds_to(places[i], points[i], scale) }
+
+  spec exact = exactly_swept(places) + exact_cross(places[places.size - 1], places[0])
+  claim is_sliver(points)
+    or (exact > 0 and twice_area(points) > 0)
+    or (exact < 0 and twice_area(points) < 0)
+
+  last = points.size - 1
+  path_error(places, points, scale)
+  edge_error(places[last], places[0], points[last], points[0], scale)
+  sign_survives(
+    exact,
+    twice_area(points),
+    path_slack(points) + edge_slack(points[last], points[0]),
+    scale * scale,
+  )
 }
 
 // The formula's sign is the right way round, for a lot of any size, anywhere on the globe.
