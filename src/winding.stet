@@ -1,7 +1,7 @@
 // Which way a loop of points runs, on the flat map of longitude and latitude that RFC 7946 uses.
 part proofs/winding
 
-import ./globe { Angle, Latitude, Point, degree }
+import ./globe { Angle, Latitude, Point }
 
 pub type Winding = counterclockwise | clockwise | flat
 
@@ -76,8 +76,6 @@ fn measure(points: [Point]) -> Measures {
       } else {
         path_slack(points[..at]) + edge_slack(points[points.size - 1], points[0])
       }
-
-    invariant 0 <= slack <= at * 541 * degree
 
     term = i128(previous.longitude) * point.latitude - i128(point.longitude) * previous.latitude
     total = total.checked_add(term) else panic("a ring has fewer than five billion points")

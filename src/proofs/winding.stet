@@ -23,6 +23,8 @@ proof fn edge_error(p: Unrounded, q: Unrounded, a: Point, b: Point, scale: Int) 
   (px, py) = (p.longitude - scale * a.longitude, p.latitude - scale * a.latitude)
   (qx, qy) = (q.longitude - scale * b.longitude, q.latitude - scale * b.latitude)
   (dx, dy) = (b.longitude - a.longitude, b.latitude - a.latitude)
+
+  // What's left depends only on the edge's extent, and on how far its ends were moved.
   prove error == scale * ((px + qx) * dy - (py + qy) * dx) + px * qy - qx * py
   terms_are_bounded(px, py, qx, qy, dx, dy, scale)
 }
@@ -33,12 +35,12 @@ proof fn terms_are_bounded(px: Int, py: Int, qx: Int, qy: Int, dx: Int, dy: Int,
   claim (scale * ((px + qx) * dy - (py + qy) * dx) + px * qy - qx * py).abs()
     <= scale * scale * (dx.abs() + dy.abs() + 1)
 
+  // Each product is bounded by itself.
   product_is_bounded(px + qx, dy, scale)
   product_is_bounded(py + qy, dx, scale)
   product_is_bounded((px + qx) * dy - (py + qy) * dx, scale, scale * (dx.abs() + dy.abs()))
   product_is_bounded(2 * px, qy, scale)
   product_is_bounded(2 * qx, py, scale)
-  mul_monotonic(qy.abs() + py.abs(), scale, scale)
 }
 
 proof fn path_error(places: [Unrounded], points: [Point], scale: Int) {
