@@ -1,4 +1,4 @@
-import ./helpers { collection, feature }
+import ./helpers { collection, feature, geometry }
 import ./validate { validate }
 
 fn printed(map: Str) -> Text {
@@ -62,4 +62,15 @@ test "a feature that's in a GeometryCollection by mistake is still named" {
   report = validate("\{\"type\": \"GeometryCollection\", \"geometries\": [{named("Pond", "7")}]}")
   expect report.findings.map(found => found.problem.feature) == List.filled(2, `feature 1 "Pond"`)
   expect report.feature_count == 1
+}
+
+test "a trail that's been flattened into one position doesn't swamp the report" {
+  numbers = List.filled(1_000, "47.6, -122.3").join(", ")
+  expect printed(geometry("Point", "[{numbers}]")) == """
+    map:1:34: warning: a position should have at most 3 numbers, but this has 2000 [long-position]
+        at coordinates
+    map:1:34: error: [47.6, -122.3, 47.6, -122.3, …] looks swapped: its latitude is impossible, and longitude goes first [swapped]
+        at coordinates
+    map: failed: 0 features, 1 error, 1 warning
+    """
 }
