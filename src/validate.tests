@@ -153,3 +153,23 @@ fn spans(value: Value, text: Str) -> List<(Int, Int)> {
   _ = syntax.parse(text[value.offset..]) catch e { end = value.offset + e.offset }
   [(value.offset, end)] + inner
 }
+
+const huge_values: List<Text> = [
+  "\"{"é".repeat(1_000)}\"",
+  "1{"0".repeat(1_000)}",
+  "179.{"9".repeat(1_000)}",
+  "[{"-17, 179, ".repeat(200)}0]",
+  "[{"-179, -17, ".repeat(200)}0]",
+  "[{"[-17, 179], ".repeat(200)}0]",
+  "\{\"{"é".repeat(1_000)}\": 0}",
+]
+
+test "whichever value is huge, each line of the report stays short" {
+  text = sample.utf8() else panic("the sample is UTF-8")
+  for (start, end) in spans(syntax.parse(text), text) {
+    for huge in huge_values {
+      validate("{text[..start]}{huge}{text[end..]}", park)
+        .each_line("map", line => { expect line.char_count() <= 500 })
+    }
+  }
+}
