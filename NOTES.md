@@ -41,3 +41,4 @@
   but a FeatureCollection in a list of features counts as one. A feature that's misplaced inside
   another is reported as part of the outer one.
 - A geometry whose coordinates are `[]` is accepted, as the RFC allows.
+- The report shortens a name or a number to 60 characters, and a position to 4 numbers.
