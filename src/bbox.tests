@@ -21,6 +21,11 @@ test "a bbox should cover its own object, and needn't cover any other" {
     == "10: the bbox leaves out 2 positions that it should cover"
 }
 
+test "a bbox with no width doesn't go all the way around the globe" {
+  expect kinds(with_bbox("[9, 9, 9, 9]", geometry("Point", each("[8, 9]", "[180, 9]"))))
+    == [:bbox_too_small]
+}
+
 test "a swapped position isn't held against the bbox" {
   expect kinds(with_bbox("[-123, 47, -122, 48]", geometry("Point", "[47.6, -122.3]"))) == [:swapped]
 }

@@ -44,6 +44,7 @@ pub fn Bounds.crosses_antimeridian(self) -> Bool { @west > @east }
 pub fn Bounds.width(self) -> Int {
   claim 0 <= result <= 360 * degree
   claim (@west + result - @east).floor_mod(360 * degree) == 0
+  claim (result == 360 * degree) == (@west == -180 * degree and @east == 180 * degree)
 
   @east - @west + if @crosses_antimeridian() { 360 * degree } else { 0 }
 }
@@ -58,6 +59,13 @@ pub fn Bounds.contains(self, point: Point) -> Bool {
   // A box across the antimeridian holds its own two sides, and none of the globe between them.
   claim if @west > @east and @south <= point.latitude <= @north {
     result == not (@east < point.longitude < @west)
+  }
+
+  // Any other box holds nothing beyond its edges, even if it has no width.
+  claim if @west <= @east
+      and @south <= point.latitude <= @north
+      and point.longitude.abs() < 180 * degree {
+    result == (@west <= point.longitude <= @east)
   }
 
   // 180 and -180 are the same line.
