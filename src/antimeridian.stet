@@ -11,8 +11,10 @@ pub fn is_stretched(a: Point, b: Point) -> Bool {
   claim if a.longitude >= 0 and b.longitude >= 0 { not result }
   claim if a.longitude <= 0 and b.longitude <= 0 { not result }
 
-  // Away from the poles, it's just the edges that would be shorter the other way around.
-  claim if a.latitude.abs() < 90 * degree or b.latitude.abs() < 90 * degree {
+  // Unless it stays at one pole, it's just the edges that would be shorter the other way around.
+  claim if (a.latitude + b.latitude).abs() == 180 * degree {
+    not result
+  } else {
     result == (360 * degree - (a.longitude - b.longitude).abs() < (a.longitude - b.longitude).abs())
   }
 
