@@ -62,6 +62,10 @@ fn check_file(file: cli.File?, park: Bounds?) -> Outcome {
 }
 
 fn read_park(option: Str?) -> Bounds? {
+  // Bounds that are given are used or refused, and never ignored.
+  claim if succeeds { (result is none) == (option is none) }
+  claim if succeeds and result is some(park) { Bounds.from_numbers returned park }
+
   numbers = (try option).split(',').map(number => number.trim())
   park = Bounds.from_numbers(numbers) catch e {
     fail cli.invalid("parkcheck", "--bounds {system.unquoted_line(e.message)}")
@@ -91,6 +95,10 @@ fn main() -> u8 {
 
   claim after cli.read<Options> returned options {
     read_park failed _ or options.files.size > 0 or check_file(file: none) called
+  }
+
+  claim before read_park(option) {
+    last cli.read<Options> returned options and option == options.bounds
   }
 
   claim before check_file(_, park) { last read_park returned given and given == park }

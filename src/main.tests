@@ -104,6 +104,13 @@ test "--bounds gives the park's edges" with scenarios {
   })
 }
 
+test "--bounds holds for every file" with scenarios {
+  with_tool(() => {
+    result = run_command("--bounds 47,-1,48,1 good - good", input: good)
+    expect result.stdout.count("[outside-park]") == 3
+  })
+}
+
 table WrongBounds | edges: Str        | reason: Str {
   too_few         | "1,2,3"           | "must be four numbers"
   too_many        | "1,2,3,4,5,6"     | "must be four numbers"
