@@ -7,12 +7,25 @@
 - **Is an impossible latitude always evidence of a swap?** Only if the reversed position is on the
   globe. `[500000, 4649776]` and `[120, 95]` are errors, but aren't called swapped.
 - **What about a line that crosses the antimeridian without being split?** RFC 7946 draws it the
-  long way round, and only says that it should be cut. So it gets a warning.
+  long way round, and only says that it should be cut. So it gets a warning. So does an edge
+  that's meant to go the long way, as in a mask of the world from latitude -85 to 85, and that
+  ring's direction isn't judged. Should an edge from -180 to 180 be let off? A split feature that's
+  been merged has the same edge, and would then go unreported.
+- **Should `coordinates` on a GeometryCollection, or `geometries` on another geometry, get a
+  warning?** The RFC doesn't forbid them there, so they count as foreign, and only a repeat of one
+  is reported. An unclosed ring inside one passes unnoticed.
+- **Should a JSON error name its feature?** It gives only the line and column, as for a `NaN` in a
+  feature's properties, since there's no tree to find the feature in.
+- **Should a bbox be checked against more than its positions?** One that's too large passes, even
+  from -180 to 180 on a split feature. So does a rectangle's with west and east mixed up, which runs
+  around the globe but touches every corner.
+- **Does a CR alone end a line?** Only LF and CR LF do, as in grep. So a file with old Mac line
+  endings is all line 1, though many editors would show several.
 
 ## Rules that must always hold
 1. A ring that doesn't end exactly where it starts is always an error, however small the gap.
 2. A backward ring gets a warning of its own, which never fails my map. A ring that runs the right
-   way never gets it.
+   way never gets it. If its direction can't be judged, I'm told what's in the way.
 3. My coordinates are called swapped only on evidence: the latitude is impossible and the reverse is
    possible, or the point fits my park only when reversed.
 4. A feature that's split at the antimeridian is one valid feature. Neither it nor my park is ever
@@ -34,9 +47,6 @@
 - An unsplit crossing is an edge that spans more than 180° of longitude, unless it runs along a pole.
 - Bounds that cross the antimeridian and cover over half the globe are used as given, with a note on
   standard error, since west and east were probably mixed up.
-- A bbox may be larger than it needs to be, even one from -180 to 180 on a split feature.
-- `coordinates` on a GeometryCollection, and `geometries` on another geometry, count as foreign
-  members, since the RFC doesn't forbid them there. So they aren't checked.
 - Features are numbered in the order of the file, even in a collection that's misplaced. Anything
   but a FeatureCollection in a list of features counts as one. A feature that's misplaced inside
   another is reported as part of the outer one.

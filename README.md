@@ -25,7 +25,8 @@ greater than east, as above, the park crosses the antimeridian. Without it, a sw
 where it makes the latitude impossible, so give it for a park between 90°W and 90°E.
 
 It exits with 0 if no map has an error, even with warnings, and 1 if one has. It exits with 2 for a
-wrong option or a file that can't be read, and 3 if the report couldn't be written.
+wrong option or a file that can't be read, and 3 if the report couldn't be written. A closed pipe,
+as after `| head`, ends it with 141.
 
 ## What it checks
 
@@ -64,7 +65,8 @@ its parts is checked by itself.
   I-JSON, apart from repeats of GeoJSON's own members.
 - Other coordinate systems, GeoJSON text sequences and `geo:` URIs.
 
-A map is held in memory. One of 100 MB took about a second and 600 MB.
+A map is held in memory. One of 100 MB took about a second and 500 to 750 MB. One with very short
+numbers, or a problem at every position, can take 50 times its size.
 
 ## What's proved, and what's tested
 The proofs start from the tree that the JSON reader makes, and end at the list of problems and the
@@ -76,7 +78,8 @@ exit code. They hold for every map and every park, in a run that doesn't crash.
 - **Closure.** A ring is reported as unclosed, at its last position, just when its ends differ in
   length or in the exact value of a number. If an end isn't a position, that's the error instead.
 - **Direction.** A ring is called backward just when its signed area has the wrong sign for its
-  role, unless it's one that NOTES.md says isn't judged. Reversing a ring flips that sign.
+  role, unless it's a sliver or another that NOTES.md says isn't judged. Reversing a ring flips that
+  sign. The area is that of the rounded positions, and rounding can't flip it unless it's a sliver.
 - **Swaps.** A position is called swapped just when there's one of the two kinds of evidence, and
   neighbors with the same fault are reported at the first. Angles are rounded correctly to 12 places.
 - **The antimeridian.** Each part of a split feature is judged by itself. A crossing is only reported
@@ -87,9 +90,10 @@ exit code. They hold for every map and every park, in a run that doesn't crash.
   members. Each of those but a foreign member fails the map.
 - **The report.** Sorting loses no problem, and each one's line and column are those of the byte
   offset that it was given.
-- **The exit code.** Unless the command line is refused, each file that's named is checked. The code
-  is the worst of theirs, and is 0 only if each was read and passed, and printing didn't fail. No
-  file is ever changed, which the limits in package.stet also enforce as it runs.
+- **The exit code.** Unless the command line is refused, each file that's named is checked, against
+  `--bounds` if it's given. The code is the worst of theirs, and is 0 only if each was read and
+  passed, and printing didn't fail. No file is ever changed, which the limits in package.stet also
+  enforce as it runs.
 
 These are only tested:
 - Reading JSON and its offsets, which is compared with another reader, and splitting `--bounds` at
@@ -102,4 +106,5 @@ These are only tested:
   are checked at run time by a `panic`, and no proof covers the libraries, memory or the stack.
 
 The tests include generated maps of every type of geometry, with planted mistakes whose features,
-lines, columns and paths are compared, and maps with damaged bytes or values.
+lines, columns and paths are compared, maps with misplaced objects or damaged bytes or values, and
+thin rings whose direction is compared with exact arithmetic.
