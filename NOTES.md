@@ -1,26 +1,11 @@
 # Notes
 
 ## Open questions about the spec
-- **Is a swapped position an error or a warning?** It's an error on either kind of evidence, since
-  the map would put the asset in the wrong place. A position that's outside the park both ways round
-  is only a warning, since a trail may leave the park.
-- **Is an impossible latitude always evidence of a swap?** Only if the reversed position is on the
-  globe. `[500000, 4649776]` and `[120, 95]` are errors, but aren't called swapped.
-- **What about a line that crosses the antimeridian without being split?** RFC 7946 draws it the
-  long way round, and only says that it should be cut. So it gets a warning. So does an edge
-  that's meant to go the long way, as in a mask of the world from latitude -85 to 85, and that
-  ring's direction isn't judged. Should an edge from -180 to 180 be let off? A split feature that's
-  been merged has the same edge, and would then go unreported.
-- **Should `coordinates` on a GeometryCollection, or `geometries` on another geometry, get a
-  warning?** The RFC doesn't forbid them there, so they count as foreign, and only a repeat of one
-  is reported. An unclosed ring inside one passes unnoticed.
-- **Should a JSON error name its feature?** It gives only the line and column, as for a `NaN` in a
-  feature's properties, since there's no tree to find the feature in.
-- **Should a bbox be checked against more than its positions?** One that's too large passes, even
-  from -180 to 180 on a split feature. So does a rectangle's with west and east mixed up, which runs
-  around the globe but touches every corner.
-- **Does a CR alone end a line?** Only LF and CR LF do, as in grep. So a file with old Mac line
-  endings is all line 1, though many editors would show several.
+- **Does a malformed position stop a geometry's swaps?** Yes. Anything that stands where a position
+  should, such as `null` or `[1]`, is neither swapped nor surely right, so that geometry gets no
+  repair. A line or a ring that isn't an array has no positions, and stops nothing.
+- **Is the copy kept if the report can't be printed?** Yes, since it's whole by then. The exit code
+  is 3, or 141 for a closed pipe, as for any lost report.
 
 ## Rules that must always hold
 1. A ring that doesn't end exactly where it starts is always an error, however small the gap.
@@ -32,9 +17,18 @@
    merged or stretched around the globe.
 5. Each problem names the feature that it's in, and the line and column where I'll find it.
 6. A map with an error, or one that couldn't be read, never passes, and no file crashes the checker.
-7. My files are never changed.
+7. No file that's already there is ever changed.
+8. A repair changes only what it lists or counts. No number is altered, no position is lost, and
+   every other byte is kept.
+9. Repairing a copy again, with the same bounds, changes nothing.
 
 ## Other rules
+- An edge that's meant to go the long way, as in a mask of the world from -180 to 180, still gets
+  `unsplit-crossing`.
+- `coordinates` on a GeometryCollection, and `geometries` on another geometry, count as foreign. Only
+  a repeat of one is reported, and nothing in them is checked or repaired.
+- A bbox is only compared with its positions, so one that's too large passes.
+- Only LF and CR LF end a line.
 - A ring's ends are compared as exact decimals, with their altitudes. `1.0` equals `1`, but gets a
   warning, since the RFC says that the ends should be written alike.
 - Every other check rounds coordinates to 12 decimal places, with a half going away from zero, so
@@ -52,3 +46,20 @@
   another is reported as part of the outer one.
 - A geometry whose coordinates are `[]` is accepted, as the RFC allows.
 - The report shortens a name or a number to 60 characters, and a position to 4 numbers.
+
+## Other rules for `--repair`
+- The repairs go in this order, each judged on the result of the one before: swapping back, closing
+  and reversing. They're made wherever the check looks, whatever errors the map has elsewhere.
+- A geometry's swapped positions are swapped back only if each of its others is surely right, which
+  means that it would be called swapped if reversed. Otherwise that geometry gets no repair at all.
+  Each member of a GeometryCollection is judged by itself.
+- A ring is left open if it has fewer than three positions, if one is malformed or out of range, or
+  if the new edge would be an unsplit crossing. An open ring is never reversed.
+- If a polygon's outer ring and a hole of greater area are both called backward, none of its rings
+  is reversed, even if one of those two is open. Areas are those of the rounded positions.
+- Numbers and positions move as they're written, and the commas and spacing between them stay. An
+  added position is a copy of the first, after any swap, and is separated as the last two were.
+- Swaps and closings are listed at their places in the original. A geometry's swaps get one entry,
+  at the first, and a closing is at the ring's old last position, after any swap there.
+- Anything at COPY, even a broken link, gives exit code 2 whatever the map holds. A map that isn't
+  JSON gets its usual report and no copy. A copy that can't be written in full leaves nothing.
