@@ -1,4 +1,5 @@
 // parkcheck [--bounds W,S,E,N] [FILE]...
+// parkcheck [--bounds W,S,E,N] --repair COPY [FILE]
 //
 // Reads each map, and prints its report. Only this module touches the outside world.
 must only panic explicitly
@@ -8,6 +9,7 @@ import io
 import system
 import ./bounds { Bounds }
 import ./globe { degree }
+import ./repair { repair }
 import ./report { Report }
 import ./validate { validate }
 
@@ -16,17 +18,22 @@ import ./validate { validate }
 // read.
 data Options {
   files: List<cli.FileOrDash>,
-  bounds: Text?,  // the park's west, south, east and north edges, in degrees
+  bounds: Text?,            // the park's west, south, east and north edges, in degrees
+  repair: cli.FileOrDash?,  // write a repaired copy of one map to this new file, and check the copy
 }
 
-Options is cli.Cli { files as "FILE", bounds as "--bounds W,S,E,N" }
+Options is cli.Cli {
+  files as "FILE", bounds as "--bounds W,S,E,N", repair as "--repair COPY"
+}
 
 // A run exits with the highest code of any of its files.
 table Outcome | exit_code: u8 {
   passed      | 0
   failed      | 1
   unreadable  | 2
+  refused     | 2
   output_lost | 3
+  not_saved   | 3
 }
 
 // Reads standard input if there's no file.
@@ -46,14 +53,60 @@ fn check_file(file: cli.File?, park: Bounds?) -> Outcome {
   claim io.reader_or_stdin called
   claim before io.reader_or_stdin(path) { path == file?.path() }
 
-  bytes = io.reader_or_stdin(file?.path()).read_all() catch e {
-    Log.line("parkcheck: {e}")
-    return :unreadable
-  }
+  bytes = read_map(file) else return :unreadable
+  print_report(validate(bytes, park), name_of(file))
+}
 
-  report = validate(bytes, park)
-  name = file?.text() else "<stdin>"
-  io.with_stdout(add => report.each_line(name, line => add("{line}\n"))) catch e {
+fn repair_file(files: [cli.FileOrDash], target: cli.FileOrDash, park: Bounds?) -> Outcome {
+  if files.size > 1 { return refuse("--repair takes only one map") }
+  new_file = target.file() else return refuse("--repair can't write to -, so name a new file")
+
+  // If we can't look there, saving will say why. It never replaces anything either.
+  is_taken = io.exists(new_file.path()) catch _ { false }
+  if is_taken { return save_failure(io.error(new_file.path(), :exists)) }
+
+  file = files.first()?.file()
+  bytes = read_map(file) else return :unreadable
+  repaired = repair(bytes, park) else return print_report(validate(bytes, park), name_of(file))
+  report = validate(repaired.bytes, park)
+  save_copy(new_file.path(), repaired.bytes) catch e { return save_failure(e) }
+  print_report(report, new_file.text(), preface: repaired.repairs.lines(name_of(file)))
+}
+
+fn refuse(reason: LogLine) -> Outcome {
+  _ = cli.report(cli.invalid("parkcheck", reason))
+  :refused
+}
+
+// If this fails, it has left nothing at the path.
+fn save_copy(path: Path, bytes: [u8]) {
+  io.save_new(path, bytes) catch e {
+    // A save's last step, which syncs the folder, can fail when the whole copy is in place.
+    is_whole = e.reason is not :exists and (io.read(path) catch _ { fail e }) == bytes
+    if not is_whole { fail e }
+    Log.line("parkcheck: the copy is written, but a power cut could still lose it: {e}")
+  }
+}
+
+fn save_failure(failure: io.Error) -> Outcome {
+  Log.line("parkcheck: can't write the copy: {failure}")
+  if failure.reason is :exists { :refused } else { :not_saved }
+}
+
+fn read_map(file: cli.File?) -> List<u8>? {
+  io.reader_or_stdin(file?.path()).read_all() catch e {
+    Log.line("parkcheck: {e}")
+    return none
+  }
+}
+
+fn name_of(file: cli.File?) -> Text { file?.text() else "<stdin>" }
+
+fn print_report(report: Report, name: Str, preface: [Text] = []) -> Outcome {
+  io.with_stdout(add => {
+    for line in preface { add("{line}\n") }
+    report.each_line(name, line => add("{line}\n"))
+  }) catch e {
     Log.line("parkcheck: the report is incomplete: {e}")
     return :output_lost
   }
@@ -87,14 +140,20 @@ fn main() -> u8 {
     every check_file returned outcome { outcome is :passed }
   }
 
-  // Each file that's named is checked, or else standard input, against the bounds that were given.
+  // Without --repair, each file that's named is checked, or else standard input, against the bounds
+  // that were given.
   claim cli.read<Options> called
   claim after cli.read<Options> returned options {
-    read_park failed _ or every file in options.files { check_file(file: file.file()) called }
+    read_park failed _
+      or options.repair is not none
+      or every file in options.files { check_file(file: file.file()) called }
   }
 
   claim after cli.read<Options> returned options {
-    read_park failed _ or options.files.size > 0 or check_file(file: none) called
+    read_park failed _
+      or options.repair is not none
+      or options.files.size > 0
+      or check_file(file: none) called
   }
 
   claim before read_park(option) {
@@ -103,11 +162,12 @@ fn main() -> u8 {
 
   claim before check_file(_, park) { last read_park returned given and given == park }
 
-  // No file is ever changed.
-  claim never uses files except [files.read]
+  // No file that's already there is ever changed.
+  claim never uses files except [files.read, io.save_new]
 
   options = cli.read<Options>("parkcheck") catch e { return cli.report(e) }
   park = read_park(options.bounds) catch e { return cli.report(e) }
+  if options.repair is some(target) { return repair_file(options.files, target, park).exit_code }
   if options.files.is_empty() { return check_file(none, park).exit_code }
   var exit_code: u8 = 0
   for i, file in options.files {

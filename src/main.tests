@@ -1,5 +1,8 @@
 // These tests run the real main on a simulated machine.
-import server/scenarios { CommandResult, run_command, start_command, write_file }
+import server/scenarios {
+  CommandResult, check_concurrent, main_host, power_loss, read_file, run_command, set_disk_fault,
+  start_command, write_file,
+}
 import ./planted { Plan }
 
 const good = `{"type": "Point", "coordinates": [-122.3, 47.6]}`
@@ -137,7 +140,7 @@ test "bounds whose west and east seem to be mixed up get a note" with scenarios 
 test "the command line is explained" with scenarios {
   with_tool(() => {
     expect run_command("--help").stdout.contains("usage: parkcheck")
-    expect run_command("--repair good").exit_code == 2
+    expect run_command("--merge good").exit_code == 2
   })
 }
 
@@ -147,4 +150,85 @@ test "a reader that goes away ends the tool with 141" with scenarios {
     process.close_output()
     expect process.wait_for_exit(1m) == 141
   })
+}
+
+const no_repairs = "repaired: 0 positions swapped back, 0 rings closed, 0 rings reversed\n"
+const copy_report = good_report.replace("good", "new")
+
+test "a map that needs nothing is copied exactly, from a file or standard input" with scenarios {
+  (arguments, name) = each(("good", "good"), ("", "<stdin>"), ("-", "<stdin>"))
+  with_tool(() => {
+    expect run_command("--repair new {arguments}", input: good)
+      == CommandResult { stdout: "{name}: {no_repairs}{copy_report}" }
+    expect read_file("new") == good
+  })
+}
+
+table Refusal    | arguments: Str                 | exit_code: Int | reason: Str {
+  two_maps       | "--repair new good good"       | 2              | "only one map"
+  input_twice    | "--repair new - -"             | 2              | "only one map"
+  dash           | "--repair - good"              | 2              | "can't write to -"
+  lost_map       | "--repair new lost"            | 2              | `"lost": no such file`
+  wrong_bounds   | "--repair new --bounds 1 good" | 2              | "--bounds must be"
+  same_file      | "--repair good good"           | 2              | `"good": it already exists`
+  taken          | "--repair cut good"            | 2              | `"cut": it already exists`
+  taken_not_json | "--repair good cut"            | 2              | `"good": it already exists`
+  no_folder      | "--repair missing/new"         | 3              | `"missing/new": no such file`
+}
+
+fn file_names() -> List<Text> {
+  var names = List<Text>()
+  main_host().edit_disk(disk => { names = disk.files.keys() })
+  names
+}
+
+test "a repair that can't be made only says why, and leaves the files alone" with scenarios {
+  refusal = each(Refusal.all)
+  with_tool(() => {
+    before = file_names()
+    result = run_command(refusal.arguments, input: good)
+    expect result.exit_code == refusal.exit_code and result.stdout == ""
+    expect result.stderr.contains(refusal.reason)
+    expect file_names() == before and read_file("good") == good and read_file("cut") == cut
+  })
+}
+
+test "a map that isn't JSON gets its usual report, and no copy" with scenarios {
+  with_tool(() => {
+    expect run_command("--repair new cut") == CommandResult { exit_code: 1, stdout: cut_report }
+    expect read_file("new") is none
+  })
+}
+
+test "a full or failing disk leaves no part of a copy" with scenarios {
+  fault: scenarios.DiskFault = each(:full, :error, :error_after(0))
+  with_tool(() => {
+    before = file_names()
+    set_disk_fault(fault)
+    result = run_command("--repair new good")
+    expect result.exit_code == 3 and result.stdout == "" and result.stderr.contains("new")
+    expect file_names() == before
+  })
+}
+
+test "a whole copy counts as written, even if its folder can't be synced" with scenarios {
+  with_tool(() => {
+    set_disk_fault(:error_after(1))
+    result = run_command("--repair new good")
+    expect result.exit_code == 0 and result.stdout == "good: {no_repairs}{copy_report}"
+    expect result.stderr.contains("a power cut") and read_file("new") == good
+  })
+}
+
+test "a copy survives a power cut" with scenarios {
+  with_tool(() => {
+    expect run_command("--repair new good").exit_code == 0
+    power_loss()
+    expect read_file("new") == good
+  })
+}
+
+test "of two runs that want the same copy, one is refused" with scenarios {
+  other = each(good, "[]")
+  with_tool(() => check_concurrent("--repair new good", "--repair new", second_input: other))
 }

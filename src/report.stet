@@ -77,3 +77,15 @@ fn Report.summary(self) -> Text {
   ]
   "{verdict}: {counts.join(", ")}"
 }
+
+// What was done to a map's copy.
+pub data Repairs { swapped: Int = 0, closed: Int = 0, reversed: Int = 0 }
+
+pub fn Repairs.lines(self, file_name: Str) -> List<Text> {
+  counts = [
+    "{@swapped.with_noun("position")} swapped back",
+    "{@closed.with_noun("ring")} closed",
+    "{@reversed.with_noun("ring")} reversed",
+  ]
+  [printf.replace_control_chars("{file_name}: repaired: {counts.join(", ")}")]
+}

@@ -12,7 +12,7 @@ import ./report { Report, locate, problems_in }
 import ./structure { has_structure_error, is_sound }
 import ./syntax
 
-const byte_order_mark: [u8; 3] = [0xef, 0xbb, 0xbf]
+pub const byte_order_mark: [u8; 3] = [0xef, 0xbb, 0xbf]
 
 pub fn validate(file: [u8], park: Bounds? = none) -> Report {
   spec text = file.strip_prefix(byte_order_mark) else file
@@ -64,7 +64,7 @@ pub fn validate(file: [u8], park: Bounds? = none) -> Report {
   Report { findings, feature_count: checked.feature_count }
 }
 
-fn read_tree(bytes: [u8]) -> syntax.Value {
+pub fn read_tree(bytes: [u8]) -> syntax.Value {
   text = bytes.utf8() else {
     offset = bytes.find_invalid_utf8() else panic("text that isn't UTF-8 has an invalid byte")
     fail syntax.SyntaxError { offset, message: "this byte isn't UTF-8, so save the file as UTF-8" }

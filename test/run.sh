@@ -33,3 +33,26 @@ if [ -w /dev/full ]; then
   expect_exit 3 sh -c '"$PROGRAM" good > /dev/full'
   expect_text err 'the report is incomplete'
 fi
+
+expect_exit 0 "$PROGRAM" --repair copy good
+cmp good copy
+
+ln -s nowhere broken
+mkdir folder
+mkfifo pipe
+for taken in copy broken folder pipe /dev/null; do
+  for map in good cut; do
+    expect_exit 2 "$PROGRAM" --repair "$taken" "$map"
+    expect_text err "$taken"
+    [ ! -s out ]
+  done
+done
+[ ! -e nowhere ]
+cmp good copy
+
+# The limit on a file's size stops the copy partway.
+{ cat good; head -c 100000 /dev/zero | tr '\0' ' '; } > padded
+expect_exit 3 sh -c 'ulimit -f 8; "$PROGRAM" --repair folder/part padded'
+expect_text err folder/part
+[ ! -s out ]
+[ -z "$(ls -A folder)" ]
