@@ -34,7 +34,7 @@ const min_ring_positions = 4
 
 // A position, and what's wrong with where it is. `point` is none if it's swapped or out of range,
 // so that one mistake doesn't lead to false reports about the shape.
-data Vertex { position: Position, fault: Fault?, point: Point? }
+pub data Vertex { position: Position, fault: Fault?, point: Point? }
 
 // `points` leaves out the positions that are swapped or out of range.
 pub data Checked { problems: List<Problem>, points: List<Point> }
@@ -48,6 +48,15 @@ pub fn check(coordinates: Value, shape: Shape, park: Bounds?) -> Checked {
   var checker = Checker { park }
   checker.check_shape(coordinates, shape)
   Checked { problems: checker.problems, points: checker.points }
+}
+
+// What the check makes of one position, for a repair to go by. It's none if that's malformed.
+pub fn vertex_of(value: Value, park: Bounds?) -> Vertex? {
+  from value
+  claim is_read(result, value, park)
+
+  var checker = Checker { park }
+  checker.read_vertex(value)
 }
 
 fn Checker.check_shape(edit self, coordinates: Value, shape: Shape) {

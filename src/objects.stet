@@ -45,12 +45,17 @@ table owner_of(name: Str) -> Family? {
 // Any other member is foreign (section 6.1), and isn't looked at.
 fn is_defined(name: Str) -> Bool { name is "type" | "id" | "bbox" or owner_of(name) is not none }
 
-pub data Checked { problems: List<Problem>, feature_count: Int }
+// A geometry whose coordinates have a problem. `first_problem` is an index into the map's problems.
+pub data Flawed { coordinates: read Value, shape: Shape, first_problem: Size }
+
+// `flawed` is in the order of the file.
+pub data Checked { problems: List<Problem>, feature_count: Int, flawed: List<Flawed> }
 
 type Checker {
   park: Bounds?,
   problems: List<Problem> = [],
   feature_count: Int = 0,
+  flawed: List<Flawed> = [],
   points: List<Point> = [],  // all so far, so that each object's are the last when it's finished
 }
 
@@ -63,11 +68,17 @@ pub fn check(root: Value, park: Bounds?) -> Checked {
     checker.finish_feature(root, features_before: 0, first_problem: 0)
   }
 
-  Checked { problems: checker.problems, feature_count: checker.feature_count }
+  Checked {
+    problems: checker.problems,
+    feature_count: checker.feature_count,
+    flawed: checker.flawed,
+  }
 }
 
 // Returns the type that the object was checked as.
 fn Checker.check_object(edit self, object: Value, slot: Slot) -> ObjectType? {
+  from object
+
   claim marks_in(@problems)
     == marks_in(old @problems) + marks_due(parts_in(object, slot is :feature), @park)
   claim tracks_structure(old @problems, @problems, is_sound(object, slot.family))
@@ -177,6 +188,8 @@ fn Checker.check_names(edit self, members: [Member], object_type: ObjectType) {
 }
 
 fn Checker.check_collection(edit self, object: Value, name: Str, slot: Slot) {
+  from object
+
   claim marks_in(@problems)
     == marks_in(old @problems)
       + if member_of(object, name) is some(list) {
@@ -248,6 +261,8 @@ fn feature_label(feature: Value, number: Int) -> Text {
 }
 
 fn Checker.check_feature(edit self, feature: Value) {
+  from feature
+
   claim marks_in(@problems)
     == marks_in(old @problems)
       + if member_of(feature, "geometry") is some(geometry) {
@@ -282,6 +297,8 @@ fn Checker.check_feature(edit self, feature: Value) {
 }
 
 fn Checker.check_coordinates(edit self, geometry: Value, shape: Shape) {
+  from geometry
+
   claim marks_in(@problems)
     == marks_in(old @problems)
       + if member_of(geometry, "coordinates") is some(value) {
@@ -298,6 +315,10 @@ fn Checker.check_coordinates(edit self, geometry: Value, shape: Shape) {
 
   value = @required(geometry, "coordinates") else return
   checked = coordinates.check(value, shape, @park)
+  if not checked.problems.is_empty() {
+    @flawed.push(Flawed { coordinates: value, shape, first_problem: @problems.size })
+  }
+
   @problems.append(checked.problems)
   @points.append(checked.points)
 }

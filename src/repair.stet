@@ -1,13 +1,42 @@
 // Takes a file's bytes to those of its repaired copy.
 import ./bounds { Bounds }
-import ./report { Repairs }
+import ./mend { groups_of, mend }
+import ./objects
+import ./problem { Problem }
+import ./report { Repairs, locate }
+import ./rewrite { Writer }
 import ./validate { byte_order_mark, read_tree }
 
 pub data Repaired { bytes: List<u8>, repairs: Repairs }
 
 // Returns none if the file isn't JSON.
-pub fn repair(file: [u8], _park: Bounds? = none) -> Repaired? {
+pub fn repair(file: [u8], park: Bounds? = none) -> Repaired? {
   text = file.strip_prefix(byte_order_mark) else file
-  _ = read_tree(text) catch _ { return none }
-  Repaired { bytes: copy file, repairs: Repairs {} }
+  root = read_tree(text) catch _ { return none }
+  checked = objects.check(root, park)
+  var writer = Writer.new(file[..file.size - text.size], text)
+  var entries = List<Problem>(), repairs = Repairs {}
+  for geometry in checked.flawed {
+    var groups = groups_of(geometry.coordinates, geometry.shape)
+    mend(edit groups, park)
+
+    var swaps = List<Size>()
+    for group in groups {
+      for chain in group {
+        if chain.is_changed() { writer.add_chain(chain) }
+        swaps.extend(chain.swaps)
+      }
+    }
+
+    problem = checked.problems.get(geometry.first_problem) else panic("no problem is ever removed")
+    if swaps.first() is some(offset) {
+      message = "{swaps.size.with_noun("position")} swapped back"
+      entries.push(Problem { offset, kind: :swapped, message, feature: problem.feature })
+    }
+
+    repairs.swapped += swaps.size
+  }
+
+  repairs.findings = locate(entries, text, root)
+  Repaired { bytes: writer.finish(), repairs }
 }

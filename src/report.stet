@@ -55,15 +55,19 @@ fn Report.count(self, severity: Severity) -> Int {
 // Names in the map are other people's text, so they're made safe for a terminal.
 pub fn Report.each_line<E>(self, file_name: Str, show: fn(Str) fails E) {
   for finding in @findings {
-    show(printf.replace_control_chars(finding.headline(file_name)))
-    if not finding.path.is_empty() { show(printf.replace_control_chars("    at {finding.path}")) }
+    finding.each_line(file_name, finding.problem.kind.severity.name, show)
   }
 
   show(printf.replace_control_chars("{file_name}: {@summary()}"))
 }
 
-fn Finding.headline(self, file_name: Str) -> Text {
-  var line = "{file_name}:{@line}:{@column}: {@problem.kind.severity.name}: "
+fn Finding.each_line<E>(self, file_name: Str, status: Str, show: fn(Str) fails E) {
+  show(printf.replace_control_chars(@headline(file_name, status)))
+  if not @path.is_empty() { show(printf.replace_control_chars("    at {@path}")) }
+}
+
+fn Finding.headline(self, file_name: Str, status: Str) -> Text {
+  var line = "{file_name}:{@line}:{@column}: {status}: "
   if @problem.feature is some(feature) { line.add("{feature}: ") }
   line + "{@problem.message} [{@problem.kind.code()}]"
 }
@@ -78,14 +82,25 @@ fn Report.summary(self) -> Text {
   "{verdict}: {counts.join(", ")}"
 }
 
-// What was done to a map's copy.
-pub data Repairs { swapped: Int = 0, closed: Int = 0, reversed: Int = 0 }
+// What was done to a map's copy. `findings` are the swaps and closings, placed in the original.
+pub data Repairs {
+  findings: List<Finding> = [],
+  swapped: Int = 0,
+  closed: Int = 0,
+  reversed: Int = 0,
+}
 
 pub fn Repairs.lines(self, file_name: Str) -> List<Text> {
+  var lines = List<Text>()
+  for finding in @findings {
+    finding.each_line(file_name, "repaired", line => lines.push(line))
+  }
+
   counts = [
     "{@swapped.with_noun("position")} swapped back",
     "{@closed.with_noun("ring")} closed",
     "{@reversed.with_noun("ring")} reversed",
   ]
-  [printf.replace_control_chars("{file_name}: repaired: {counts.join(", ")}")]
+  lines.push(printf.replace_control_chars("{file_name}: repaired: {counts.join(", ")}"))
+  lines
 }

@@ -26,6 +26,11 @@ pub fn Value.get(self, name: Str) -> read Value? {
   member.value
 }
 
+// It's empty if this isn't an array.
+pub fn Value.items(self) -> [Value] {
+  if @content is :array(items) { items } else { [] }
+}
+
 // The way down to the value or the name that begins at `offset`, such as features[2].geometry. It's
 // empty for this value itself.
 pub fn Value.path_to(self, offset: Size) -> Text {

@@ -1,0 +1,70 @@
+// Decides one geometry's repairs, and makes them on its positions. It asks the check what's wrong.
+import ./bounds { Bounds }
+import ./coordinates { Shape, vertex_of }
+import ./syntax { Value }
+
+// The positions of a point, a line or a ring, and what has been done to them. A position or a
+// number keeps its offset when it's moved, and `slots` has the offsets in the file's order.
+pub data Chain { positions: List<Value>, slots: List<Size>, swaps: List<Size> = [] }
+
+pub fn Chain.is_changed(self) -> Bool { not @swaps.is_empty() }
+
+// A polygon's rings, or all the chains of another sort of geometry.
+pub type Group = List<Chain>
+
+pub fn groups_of(coordinates: Value, shape: Shape) -> List<Group> {
+  match shape {
+    :point => [[chain_of([coordinates])]]
+    :points | :line => [[chain_of(coordinates.items())]]
+    :lines | :polygon => [chains_in(coordinates)]
+    :polygons => coordinates.items().map(chains_in)
+  }
+}
+
+fn chains_in(array: Value) -> Group { array.items().map(each => chain_of(each.items())) }
+
+fn chain_of(take positions: List<Value>) -> Chain {
+  Chain { slots: positions.map(position => position.offset), positions }
+}
+
+pub fn mend(edit groups: List<Group>, park: Bounds?) {
+  // Half a trail swapped back is worse than none.
+  if has_position(groups, each => is_swapped(each, park))
+      and has_position(
+        groups,
+        each => not is_swapped(each, park) and not is_surely_right(each, park),
+      ) {
+    return
+  }
+
+  for edit group in groups {
+    for edit chain in group { chain.swap_back(park) }
+  }
+}
+
+fn has_position(groups: [Group], is_wanted: fn(Value) -> Bool) -> Bool {
+  groups.any(group => group.any(chain => chain.positions.any(position => is_wanted(position))))
+}
+
+fn is_swapped(position: Value, park: Bounds?) -> Bool {
+  vertex_of(position, park)?.fault?.kind == :swapped
+}
+
+fn is_surely_right(position: Value, park: Bounds?) -> Bool {
+  var reversed = copy position
+  exchange_numbers(edit reversed)
+  is_swapped(reversed, park)
+}
+
+fn exchange_numbers(edit position: Value) {
+  if edit position.content is :array(numbers) and numbers.size >= 2 { numbers.swap(0, 1) }
+}
+
+fn Chain.swap_back(edit self, park: Bounds?) {
+  for edit position in @positions {
+    if is_swapped(position, park) {
+      exchange_numbers(edit position)
+      @swaps.push(position.offset)
+    }
+  }
+}

@@ -1,0 +1,86 @@
+import ./helpers { collection, feature, geometry }
+
+const london = Bounds.from_numbers(["-0.2", "51.4", "0.1", "51.6"])
+
+fn repaired(map: Str, park: Bounds? = none) -> Repaired {
+  repair(map, park) else panic("the map is JSON")
+}
+
+fn copy_of(map: Str, park: Bounds? = none) -> Text {
+  repaired(map, park).bytes.utf8() else panic("the copy is UTF-8")
+}
+
+fn listing(map: Str, park: Bounds? = none) -> Text {
+  repaired(map, park).repairs.lines("map").join("\n")
+}
+
+fn expect_repair(title: Str, before: Str, after: Str, park: Bounds? = none) {
+  expect copy_of(geometry(title, before), park) == geometry(title, after)
+  expect copy_of(geometry(title, after), park) == geometry(title, after)
+}
+
+fn expect_no_repair(title: Str, coordinates: Str, park: Bounds? = none) {
+  map = geometry(title, coordinates)
+  expect copy_of(map, park) == map and repaired(map, park).repairs == Repairs {}
+}
+
+test "a swap moves two numbers as they're written, and leaves the spacing" {
+  expect_repair("Point", "[ 47.60 ,\r\n\t-1.223E+2,9 , 1]", "[ -1.223E+2 ,\r\n\t47.60,9 , 1]")
+  expect_repair("MultiPoint", "[[51.5,-0], [0, 51.5]]", "[[-0,51.5], [0, 51.5]]", london)
+  expect_no_repair("Point", "[51.5, 0]")
+}
+
+test "a geometry is swapped back only if each of its other positions is surely right" {
+  expect_repair("LineString", "[[47, -122], [-121, 48]]", "[[-122, 47], [-121, 48]]")
+  other = each("[47, -89]", "[500, 1]", "[120, 95]", "[47]", "null", `[-122, 47, "high"]`)
+  expect_no_repair("LineString", "[[47, -122], {other}]")
+  expect_no_repair("MultiLineString", "[[[47, -122], [48, -122]], [{other}, [-122, 47]]]")
+  expect_no_repair("MultiPolygon", "[[[{other}]], [[[47, -122]]]]")
+}
+
+test "a position that fits the park both ways round, or neither, isn't surely right" {
+  park = Bounds.from_numbers(["0", "5", "20", "30"])
+  expect_repair("LineString", "[[25, 10], [1, 6]]", "[[10, 25], [1, 6]]", park)
+  expect_no_repair("LineString", "[[25, 10], {each("[10, 11]", "[40, 41]")}]", park)
+}
+
+test "a line that isn't an array doesn't stop the swaps in another" {
+  expect_repair("MultiLineString", "[null, [], [[47, -122]]]", "[null, [], [[-122, 47]]]")
+}
+
+test "each member of a GeometryCollection is judged by itself" {
+  doubtful = geometry("MultiPoint", "[[48, -121], [1, 2]]")
+  map = `{"type": "GeometryCollection", "geometries": [`
+    + "{doubtful}, {geometry("Point", "[47, -122]")}]}"
+  expect copy_of(map) == map.replace("47, -122", "-122, 47")
+}
+
+test "repairs are made just where the check looks, whatever else is wrong" {
+  map = """
+    \{"type": "FeatureCollection", "bbox": [1, 100, 1, 100], "features": [null,
+      \{"geometry": \{"type": "point", "coordinates": [1, 100], "coordinates": [47, -122]}},
+      \{"type": "Point", "coordinates": [47, -122], "geometries": [{geometry("Point", "[1, 100]")}]},
+      \{"type": "Feature", "properties": {geometry("Point", "[1, 100]")}, "geometry": null},
+      {feature(geometry("Spot", "[1, 100]"))}, {feature(geometry("Point", "[[1, 100]]"))}
+    ]}
+    """
+  expect copy_of(map) == map.replace("47, -122", "-122, 47")
+}
+
+test "a byte order mark is kept, and isn't counted as a column" {
+  map = "\u{feff}{geometry("Point", "[47, -122]")}"
+  expect copy_of(map) == map.replace("47, -122", "-122, 47")
+  expect listing(map).starts_with("map:1:34: ")
+}
+
+test "a geometry's swaps get one entry, at the first" {
+  lines = geometry("MultiLineString", "[[[-122, 47], [48, -122]], [[-122, 47], [49, -122]]]")
+  named = feature(geometry("Point", "[47, -122]")).replace("null", `{"name": "Caf\u00e9\n"}`)
+  expect listing(collection([feature("null"), feature(lines), named])) == """
+    map:3:110: repaired: feature 2: 2 positions swapped back [swapped]
+        at features[1].geometry.coordinates[0][1]
+    map:4:105: repaired: feature 3 "Café�": 1 position swapped back [swapped]
+        at features[2].geometry.coordinates
+    map: repaired: 3 positions swapped back, 0 rings closed, 0 rings reversed
+    """
+}

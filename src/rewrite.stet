@@ -1,0 +1,50 @@
+// Writes a map's copy. Each of its bytes is taken from the original, so no number is ever reworded.
+import ./mend { Chain }
+import ./syntax { Value }
+
+// Offsets are in `text`, which has been copied as far as `done`.
+pub type Writer { text: [u8], done: Size = 0, bytes: List<u8> }
+
+// `prefix` is what comes before the text in the file.
+pub fn Writer.new(prefix: [u8], text: [u8]) -> Writer {
+  from text
+
+  Writer { text, bytes: copy prefix }
+}
+
+// Chains must come in the order of the file, and have no malformed position.
+pub fn Writer.add_chain(edit self, chain: Chain) {
+  for i, slot in chain.slots {
+    @add_span(@done, slot)
+    @add_position(chain.positions.get(i) else panic("no position is lost"))
+    @done = @end_of_position(slot)
+  }
+}
+
+pub fn Writer.finish(take self) -> List<u8> {
+  @add_span(@done, @text.size)
+  @bytes
+}
+
+// Its first two numbers may have been exchanged, and the spacing around them stays.
+fn Writer.add_position(edit self, position: Value) {
+  [first, second, ..] = position.items() else panic("a position has two numbers")
+  left = min(first.offset, second.offset)
+  right = max(first.offset, second.offset)
+  @add_span(position.offset, left)
+  @add_span(first.offset, @end_of_number(first.offset))
+  @add_span(@end_of_number(left), right)
+  @add_span(second.offset, @end_of_number(second.offset))
+  @add_span(@end_of_number(right), @end_of_position(position.offset))
+}
+
+fn Writer.add_span(edit self, start: Int, end: Int) {
+  @bytes.extend(@text.slice(start, end) else panic("values are in order, and within the text"))
+}
+
+const number_chars = ascii_set("0123456789+-.eE")
+const position_chars = ascii_set_where(c => c != ']')
+
+fn Writer.end_of_number(self, offset: Size) -> Size { @text.skip(offset, number_chars) }
+
+fn Writer.end_of_position(self, offset: Size) -> Size { @text.skip(offset, position_chars) + 1 }
