@@ -1,13 +1,20 @@
 // Decides one geometry's repairs, and makes them on its positions. It asks the check what's wrong.
+import ./antimeridian { is_stretched }
 import ./bounds { Bounds }
 import ./coordinates { Shape, vertex_of }
+import ./ring { closure_problem }
 import ./syntax { Value }
 
 // The positions of a point, a line or a ring, and what has been done to them. A position or a
 // number keeps its offset when it's moved, and `slots` has the offsets in the file's order.
-pub data Chain { positions: List<Value>, slots: List<Size>, swaps: List<Size> = [] }
+pub data Chain {
+  positions: List<Value>,
+  slots: List<Size>,
+  swaps: List<Size> = [],
+  was_closed: Bool = false,
+}
 
-pub fn Chain.is_changed(self) -> Bool { not @swaps.is_empty() }
+pub fn Chain.is_changed(self) -> Bool { not @swaps.is_empty() or @was_closed }
 
 // A polygon's rings, or all the chains of another sort of geometry.
 pub type Group = List<Chain>
@@ -27,7 +34,7 @@ fn chain_of(take positions: List<Value>) -> Chain {
   Chain { slots: positions.map(position => position.offset), positions }
 }
 
-pub fn mend(edit groups: List<Group>, park: Bounds?) {
+pub fn mend(edit groups: List<Group>, shape: Shape, park: Bounds?) {
   // Half a trail swapped back is worse than none.
   if has_position(groups, each => is_swapped(each, park))
       and has_position(
@@ -39,6 +46,9 @@ pub fn mend(edit groups: List<Group>, park: Bounds?) {
 
   for edit group in groups {
     for edit chain in group { chain.swap_back(park) }
+    if shape is :polygon | :polygons {
+      for edit ring in group { ring.close(park) }
+    }
   }
 }
 
@@ -67,4 +77,23 @@ fn Chain.swap_back(edit self, park: Bounds?) {
       @swaps.push(position.offset)
     }
   }
+}
+
+// With its first position added, a ring then has the four that it needs.
+const min_positions_to_close = 3
+
+fn Chain.close(edit self, park: Bounds?) {
+  if not should_close(@positions, park) { return }
+  @positions.push(@positions[0])
+  @was_closed = true
+}
+
+fn should_close(ring: [Value], park: Bounds?) -> Bool {
+  if ring.size < min_positions_to_close { return false }
+  first = vertex_of(ring[0], park) else return false
+  last = vertex_of(ring[ring.size - 1], park) else return false
+  (some(start), some(end)) = (last.point, first.point) else return false
+  closure_problem(first.position, last.position)?.kind == :unclosed_ring
+    and not is_stretched(start, end)
+    and ring.all(position => vertex_of(position, park)?.point is not none)
 }

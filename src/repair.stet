@@ -18,25 +18,38 @@ pub fn repair(file: [u8], park: Bounds? = none) -> Repaired? {
   var entries = List<Problem>(), repairs = Repairs {}
   for geometry in checked.flawed {
     var groups = groups_of(geometry.coordinates, geometry.shape)
-    mend(edit groups, park)
+    mend(edit groups, geometry.shape, park)
 
-    var swaps = List<Size>()
+    var swaps = List<Size>(), closings = List<Size>()
     for group in groups {
       for chain in group {
         if chain.is_changed() { writer.add_chain(chain) }
         swaps.extend(chain.swaps)
+        if chain.was_closed { closings.extend(chain.slots.last_items(1)) }
       }
     }
 
     problem = checked.problems.get(geometry.first_problem) else panic("no problem is ever removed")
-    if swaps.first() is some(offset) {
-      message = "{swaps.size.with_noun("position")} swapped back"
-      entries.push(Problem { offset, kind: :swapped, message, feature: problem.feature })
-    }
-
+    entries.append(entries_for(swaps, closings, problem.feature))
     repairs.swapped += swaps.size
+    repairs.closed += closings.size
   }
 
   repairs.findings = locate(entries, text, root)
   Repaired { bytes: writer.finish(), repairs }
+}
+
+// The swap comes first, since `locate` keeps the order of two entries at one place.
+fn entries_for(swaps: [Size], closings: [Size], feature: Text?) -> List<Problem> {
+  var entries = List<Problem>()
+  if swaps.first() is some(offset) {
+    message = "{swaps.size.with_noun("position")} swapped back"
+    entries.push(Problem { offset, kind: :swapped, message, feature })
+  }
+
+  for offset in closings {
+    entries.push(Problem { offset, kind: :unclosed_ring, message: "ring closed", feature })
+  }
+
+  entries
 }

@@ -84,3 +84,69 @@ test "a geometry's swaps get one entry, at the first" {
     map: repaired: 3 positions swapped back, 0 rings closed, 0 rings reversed
     """
 }
+
+test "a ring is closed by a copy of its first position, separated as the last two were" {
+  expect_repair(
+    "Polygon",
+    "[[[0.0 ,0, 7e0],[1,0] ,\r\n\t[1,1]\n]]",
+    "[[[0.0 ,0, 7e0],[1,0] ,\r\n\t[1,1] ,\r\n\t[0.0 ,0, 7e0]\n]]",
+  )
+}
+
+test "any gap is closed, but not ends that are only written differently" {
+  last = each("[0,0,1]", "[0,1e-30]")
+  expect_repair("Polygon", "[[[0,0],[1,0],[1,1],{last}]]", "[[[0,0],[1,0],[1,1],{last},[0,0]]]")
+  expect_no_repair("Polygon", "[[[0,0],[1,0],[1,1],[0.0,-0]]]")
+}
+
+test "a ring is left open if it's short, has a bad position or would cross the antimeridian" {
+  ring = each(
+    "[[0,0],[1,1]]",
+    "[[0,0],[1],[1,1]]",
+    "[[0,0],[1,0],[1,1],null]",
+    "[[0,0],[1,200],[1,1]]",
+    "[[200,0],[1,0],[1,1]]",
+    "[[-170,0],[0,-9],[170,0]]",
+  )
+  expect_no_repair("Polygon", "[{ring}]")
+  expect_repair(
+    "MultiPolygon",
+    "[[{ring}], 7, [[[0,0],[1,0],[1,1]]]]",
+    "[[{ring}], 7, [[[0,0],[1,0],[1,1],[0,0]]]]",
+  )
+}
+
+test "a ring is closed despite another crossing, along a pole, or outside the park" {
+  (ring, first) = each(
+    ("[170,0],[-170,0],[0,9]", "[170,0]"),
+    ("[180,-90],[180,-80],[0,-80],[-180,-80],[-180,-90]", "[180,-90]"),
+  )
+  expect_repair("Polygon", "[[{ring}]]", "[[{ring},{first}]]", london)
+}
+
+test "a line is never closed" {
+  expect_no_repair("MultiLineString", "[[[0,0],[0,1],[1,1]], []]")
+}
+
+test "closing is judged after swapping" {
+  expect_repair(
+    "Polygon",
+    "[[[47,-122],[-121,47],[-121,48],[-122,47]]]",
+    "[[[-122,47],[-121,47],[-121,48],[-122,47]]]",
+  )
+  expect_no_repair("Polygon", "[[[0,179],[1,-1],[1,1]], [[100,0],[101,0],[101,1]]]")
+  expect_repair("Polygon", "[[[0,170],[9,175],[0,-170]]]", "[[[170,0],[175,9],[-170,0]]]")
+}
+
+test "swaps and closings are listed in the order of the original" {
+  map = geometry("MultiPolygon", "[\n[[[100,0],[101,0],[101,1]]],\n[[[100,0],[101,0],[1,101]]]]")
+  expect listing(map) == """
+    map:2:19: repaired: ring closed [unclosed-ring]
+        at coordinates[0][0][2]
+    map:3:19: repaired: 1 position swapped back [swapped]
+        at coordinates[1][0][2]
+    map:3:19: repaired: ring closed [unclosed-ring]
+        at coordinates[1][0][2]
+    map: repaired: 1 position swapped back, 2 rings closed, 0 rings reversed
+    """
+}

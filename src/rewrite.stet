@@ -14,10 +14,17 @@ pub fn Writer.new(prefix: [u8], text: [u8]) -> Writer {
 
 // Chains must come in the order of the file, and have no malformed position.
 pub fn Writer.add_chain(edit self, chain: Chain) {
+  if chain.positions.size < chain.slots.size { panic("no position is lost") }
   for i, slot in chain.slots {
     @add_span(@done, slot)
-    @add_position(chain.positions.get(i) else panic("no position is lost"))
+    @add_position(chain.positions[i])
     @done = @end_of_position(slot)
+  }
+
+  for added in chain.positions[chain.slots.size..] {
+    [.., previous, last] = chain.slots else panic("a ring that was closed has a last edge")
+    @add_span(@end_of_position(previous), last)
+    @add_position(added)
   }
 }
 
