@@ -17,7 +17,7 @@ import ./structure {
   are_positions, has_shape, has_structure_error, is_line, is_polygon, is_ring, tracks_structure,
 }
 import ./syntax { Value }
-import ./winding { is_thin }
+import ./winding { is_thin, unsigned_twice_area }
 
 // `depth` is how many arrays enclose each number.
 pub table Shape | depth: Int | example: Str {
@@ -57,6 +57,16 @@ pub fn vertex_of(value: Value, park: Bounds?) -> Vertex? {
 
   var checker = Checker { park }
   checker.read_vertex(value)
+}
+
+// Twice the area of a ring that the check calls backward. It's none for any other.
+pub fn backward_area(ring: [Value], role: Role, park: Bounds?) -> i128? {
+  var checker = Checker { park }
+  vertices = checker.check_positions(ring)
+  if not checker.check_edges(vertices, proof_only(ring)) { return none }
+  checker.check_direction(0, role, vertices, proof_only(ring))
+  if not checker.problems.any(problem => problem.kind is :backward_ring) { return none }
+  unsigned_twice_area(vertices.filter_map(vertex => vertex?.point))
 }
 
 fn Checker.check_shape(edit self, coordinates: Value, shape: Shape) {

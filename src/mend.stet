@@ -1,7 +1,7 @@
 // Decides one geometry's repairs, and makes them on its positions. It asks the check what's wrong.
 import ./antimeridian { is_stretched }
 import ./bounds { Bounds }
-import ./coordinates { Shape, vertex_of }
+import ./coordinates { Shape, backward_area, vertex_of }
 import ./ring { closure_problem }
 import ./syntax { Value }
 
@@ -12,9 +12,10 @@ pub data Chain {
   slots: List<Size>,
   swaps: List<Size> = [],
   was_closed: Bool = false,
+  was_reversed: Bool = false,
 }
 
-pub fn Chain.is_changed(self) -> Bool { not @swaps.is_empty() or @was_closed }
+pub fn Chain.is_changed(self) -> Bool { not @swaps.is_empty() or @was_closed or @was_reversed }
 
 // A polygon's rings, or all the chains of another sort of geometry.
 pub type Group = List<Chain>
@@ -48,6 +49,7 @@ pub fn mend(edit groups: List<Group>, shape: Shape, park: Bounds?) {
     for edit chain in group { chain.swap_back(park) }
     if shape is :polygon | :polygons {
       for edit ring in group { ring.close(park) }
+      reverse_rings(edit group, park)
     }
   }
 }
@@ -89,11 +91,32 @@ fn Chain.close(edit self, park: Bounds?) {
 }
 
 fn should_close(ring: [Value], park: Bounds?) -> Bool {
-  if ring.size < min_positions_to_close { return false }
-  first = vertex_of(ring[0], park) else return false
-  last = vertex_of(ring[ring.size - 1], park) else return false
-  (some(start), some(end)) = (last.point, first.point) else return false
+  if ring.size < min_positions_to_close or not is_open(ring) { return false }
+  points = ring.filter_map(position => vertex_of(position, park)?.point)
+  points.size == ring.size and not is_stretched(points[points.size - 1], points[0])
+}
+
+fn is_open(ring: [Value]) -> Bool {
+  if ring.is_empty() { return false }
+  first = vertex_of(ring[0], none) else return false
+  last = vertex_of(ring[ring.size - 1], none) else return false
   closure_problem(first.position, last.position)?.kind == :unclosed_ring
-    and not is_stretched(start, end)
-    and ring.all(position => vertex_of(position, park)?.point is not none)
+}
+
+fn reverse_rings(edit rings: Group, park: Bounds?) {
+  areas = List.filled_by(rings.size, i => {
+    backward_area(rings[i].positions, if i == 0 { :outer } else { :hole }, park)
+  })
+
+  // The rings were probably listed in the wrong order, and reversing them would hide that.
+  if areas.first() is some(some(outer)) and areas.any(area => area is some(hole) and hole > outer) {
+    return
+  }
+
+  for i, edit ring in rings {
+    if areas[i] is not none and not is_open(ring.positions) {
+      ring.positions.reverse()
+      ring.was_reversed = true
+    }
+  }
 }

@@ -26,6 +26,7 @@ pub fn repair(file: [u8], park: Bounds? = none) -> Repaired? {
         if chain.is_changed() { writer.add_chain(chain) }
         swaps.extend(chain.swaps)
         if chain.was_closed { closings.extend(chain.slots.last_items(1)) }
+        if chain.was_reversed { repairs.reversed += 1 }
       }
     }
 

@@ -150,3 +150,74 @@ test "swaps and closings are listed in the order of the original" {
     map: repaired: 1 position swapped back, 2 rings closed, 0 rings reversed
     """
 }
+
+test "reversing moves positions as they're written, and leaves what's between them" {
+  expect_repair(
+    "Polygon",
+    "[[ [0,0],[ 0 ,1.50,3],\n  [1e0,1] , [0.0, 0]\t]]",
+    "[[ [0.0, 0],[1e0,1],\n  [ 0 ,1.50,3] , [0,0]\t]]",
+  )
+}
+
+test "one ring can be swapped back, closed and reversed" {
+  (before, after) = ("[[[0,100],[1,100], [1,101]]]", "[[[100,0],[101,1], [100,1], [100,0]]]")
+  expect_repair("Polygon", before, after)
+  expect listing(geometry("Polygon", before))
+    .ends_with("map: repaired: 3 positions swapped back, 1 ring closed, 1 ring reversed")
+}
+
+test "a ring isn't reversed if it's left open, or its direction isn't judged" {
+  ring = each(
+    "[[-170,0],[-10,9],[10,9],[170,0]]",
+    "[[170,0],[-170,0],[-170,9],[170,0]]",
+    "[[0,0],[0,1],[1],[1,1],[0,0]]",
+    "[[0,0],[0,200],[1,1],[0,0]]",
+    "[[0,0],[1,1],[2,2],[0,0]]",
+    "[[0,0],[1,1.0000000000009],[2,2],[0,0]]",
+  )
+  expect_no_repair("Polygon", "[{ring}]")
+}
+
+test "a geometry whose swaps are in doubt isn't closed or reversed either" {
+  expect_no_repair("MultiPolygon", "[[[[0,0],[0,1],[1,1]]], [[[0,100],[1,100],[1,101]]]]")
+}
+
+fn clockwise(side: Int) -> Text { "[[0,0],[0,{side}],[{side},{side}],[0,0]]" }
+
+fn counterclockwise(side: Int) -> Text { "[[0,0],[{side},{side}],[0,{side}],[0,0]]" }
+
+test "no ring is reversed in a polygon whose backward hole is larger than its backward outer ring" {
+  mixed_up = "[{clockwise(5)}, {counterclockwise(1)}, {counterclockwise(6)}]"
+  expect_repair(
+    "MultiPolygon",
+    "[{mixed_up}, [{clockwise(1)}]]",
+    "[{mixed_up}, [{counterclockwise(1)}]]",
+  )
+}
+
+test "that's judged once the rings are closed, and holds even if one is left open" {
+  expect_repair(
+    "Polygon",
+    "[[[0,0],[0,1],[1,1]], [[0,0],[2,2],[0,2]]]",
+    "[{clockwise(1)}, {counterclockwise(2)}]",
+  )
+  expect_no_repair("Polygon", "[{clockwise(1)}, [[170,0],[10,9],[-10,9],[-170,0]]]")
+  expect_no_repair("Polygon", "[[[-170,0],[-10,1],[10,1],[170,0]], {counterclockwise(80)}]")
+}
+
+test "rings are reversed if the hole is no larger, or only one of the two is backward" {
+  (before, hole) = each(
+    ("[{clockwise(5)}, {counterclockwise(5)}]", 5),
+    ("[{clockwise(5)}, {clockwise(6)}]", 6),
+    ("[{counterclockwise(5)}, {counterclockwise(6)}]", 6),
+  )
+  expect_repair("Polygon", before, "[{counterclockwise(5)}, {clockwise(hole)}]")
+}
+
+test "each part of a split feature is repaired on its own side" {
+  expect_repair(
+    "MultiPolygon",
+    "[[[[179,0],[180,1],[180,0]]], [[[0,-180],[1,-180],[0,-179]]]]",
+    "[[[[179,0],[180,0],[180,1],[179,0]]], [[[-180,0],[-179,0],[-180,1],[-180,0]]]]",
+  )
+}

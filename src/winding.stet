@@ -48,6 +48,14 @@ pub fn is_thin(points: [Point]) -> Bool {
   -measures.slack <= measures.twice_area <= measures.slack
 }
 
+pub fn unsigned_twice_area(points: [Point]) -> i128 {
+  claim result == twice_area(points).abs()
+
+  total = measure(points).twice_area
+  if total >= 0 { return total }
+  i128(0).checked_sub(total) else panic("a ring has fewer than five billion points")
+}
+
 data Measures { twice_area: i128, slack: i128 } where slack >= 0
 
 fn measure(points: [Point]) -> Measures {
