@@ -232,3 +232,150 @@ test "of two runs that want the same copy, one is refused" with scenarios {
   other = each(good, "[]")
   with_tool(() => check_concurrent("--repair new good", "--repair new", second_input: other))
 }
+
+test "a park is repaired, its copy is never replaced, and needs no more repair" with scenarios {
+  map = """
+    \{"type":"FeatureCollection","features":[
+    \{"type":"Feature","properties":\{"name":"Bench"},"geometry":\{"type":"Point","coordinates":[-16.81,179.95]}},
+    \{"type":"Feature","properties":\{"name":"Reef"},"geometry":\{"type":"MultiPolygon","coordinates":[[[[179.9,-16.8],[180,-16.7],[180,-16.8],[179.9,-16.8]]],[[[-180,-16.8],[-179.9,-16.8],[-180,-16.7],[-180,-16.8]]]]}},
+    \{"type":"Feature","properties":\{"name":"Lawn"},"geometry":\{"type":"Polygon","coordinates":[[[179.91,-16.83],[179.92,-16.83],[179.92,-16.82],[179.91,-16.82]]]}},
+    \{"type":"Feature","properties":\{"name":"Pond"},"geometry":\{"type":"Polygon","coordinates":[[[179.93,-16.83],[179.93,-16.82],[179.94,-16.82],[179.93,-16.83]]]}}
+    ]}
+
+    """
+  stdout = """
+    park.geojson:2:90: repaired: feature 1 "Bench": 1 position swapped back [swapped]
+        at features[0].geometry.coordinates
+    park.geojson:4:141: repaired: feature 3 "Lawn": ring closed [unclosed-ring]
+        at features[2].geometry.coordinates[0][3]
+    park.geojson: repaired: 1 position swapped back, 1 ring closed, 2 rings reversed
+    fixed.geojson: passed: 4 features, 0 errors, 0 warnings
+
+    """
+  with_tool(() => {
+    write_file("park.geojson", map)
+    expect run_command("--bounds 179.8,-17,-179.8,-16.6 --repair fixed.geojson park.geojson")
+      == CommandResult { stdout }
+    fixed = read_file("fixed.geojson")
+    expect read_file("park.geojson") == map
+
+    refused = run_command("--repair fixed.geojson park.geojson")
+    expect refused.exit_code == 2 and refused.stdout == ""
+    expect refused.stderr.contains("fixed.geojson") and read_file("fixed.geojson") == fixed
+
+    expect run_command("--bounds 179.8,-17,-179.8,-16.6 --repair again.geojson fixed.geojson")
+      == CommandResult {
+        stdout: "fixed.geojson: {no_repairs}again.geojson: passed: 4 features, 0 errors, 0 warnings\n",
+      }
+
+    expect read_file("again.geojson") == fixed
+  })
+}
+
+test "a trail in doubt is left alone, and the copy is kept though it fails" with scenarios {
+  map = """
+    \{"type":"FeatureCollection","features":[
+    \{"type":"Feature","properties":\{"name":"Towpath"},"geometry":\{"type":"LineString","coordinates":[[51.5,-0.1],[51.55,-0.1],[51.7,-0.1]]}},
+    \{"type":"Feature","properties":\{"name":"Avenue"},"geometry":\{"type":"LineString","coordinates":[[-0.1,51.5],[51.51,-0.1,12],[-0.1,51.52],[51.53,-0.10]]}},
+    \{"type":"Feature","properties":\{"name":"Green"},"geometry":\{"type":"Polygon","coordinates":[[[51.5,-0.1],[51.5,0],[51.55,0]],[[51.51,-0.02],[51.52,-0.02],[51.51,-0.01],[51.51,-0.02]]]}}
+    ]}
+
+    """
+  stdout = """
+    london.geojson:3:109: repaired: feature 2 "Avenue": 2 positions swapped back [swapped]
+        at features[1].geometry.coordinates[1]
+    london.geojson:4:94: repaired: feature 3 "Green": 7 positions swapped back [swapped]
+        at features[2].geometry.coordinates[0][0]
+    london.geojson:4:115: repaired: feature 3 "Green": ring closed [unclosed-ring]
+        at features[2].geometry.coordinates[0][2]
+    london.geojson: repaired: 9 positions swapped back, 1 ring closed, 0 rings reversed
+    out.geojson:2:98: error: feature 1 "Towpath": [51.5, -0.1] looks swapped: it's in the park only when reversed, and longitude goes first (2 positions in a row) [swapped]
+        at features[0].geometry.coordinates[0]
+    out.geojson:2:123: warning: feature 1 "Towpath": [51.7, -0.1] is outside the park's bounds [outside-park]
+        at features[0].geometry.coordinates[2]
+    out.geojson: failed: 3 features, 1 error, 1 warning
+
+    """
+  with_tool(() => {
+    write_file("london.geojson", map)
+    expect run_command("--bounds -0.2,51.4,0.1,51.6 --repair out.geojson london.geojson")
+      == CommandResult { exit_code: 1, stdout }
+    expect (read_file("out.geojson") else "").lines().get(1) == map.lines()[1]
+  })
+}
+
+test "rings that seem to be in the wrong order keep their warnings" with scenarios {
+  map = """
+    \{"type":"FeatureCollection","features":[
+    \{"type":"Feature","properties":\{"name":"Lake"},"geometry":\{"type":"Polygon","coordinates":[[[0,0],[0,9],[9,9],[9,0],[0,0]],[[1,1],[2,1],[2,2],[1,1]]]}},
+    \{"type":"Feature","properties":\{"name":"Mere"},"geometry":\{"type":"Polygon","coordinates":[[[1,1],[2,2],[2,1],[1,1]],[[0,0],[9,0],[9,9],[0,9],[0,0]]]}}
+    ]}
+
+    """
+  stdout = """
+    lakes.geojson: repaired: 0 positions swapped back, 0 rings closed, 2 rings reversed
+    out.geojson:3:92: warning: feature 2 "Mere": the outer ring runs clockwise, but should run counterclockwise [backward-ring]
+        at features[1].geometry.coordinates[0]
+    out.geojson:3:118: warning: feature 2 "Mere": this hole runs counterclockwise, but should run clockwise [backward-ring]
+        at features[1].geometry.coordinates[1]
+    out.geojson: passed: 2 features, 0 errors, 2 warnings
+
+    """
+  with_tool(() => {
+    write_file("lakes.geojson", map)
+    expect run_command("--repair out.geojson lakes.geojson") == CommandResult { stdout }
+  })
+}
+
+test "rings that can't be closed are reported in the copy" with scenarios {
+  map = """
+    \{"type":"MultiPolygon","coordinates":[[[[10, 0], [10, 1],  [11.50, 1]]],[[[170,0],[170,10],[-170,10],[-170,0]]],[[[0,0],[1,1]]]]}
+
+    """
+  stdout = """
+    <stdin>:1:60: repaired: ring closed [unclosed-ring]
+        at coordinates[0][0][2]
+    <stdin>: repaired: 0 positions swapped back, 1 ring closed, 1 ring reversed
+    out.geojson:1:102: warning: the edge from [170, 10] to [-170, 10] goes the long way around the globe: to cross the antimeridian, split it there [unsplit-crossing]
+        at coordinates[1][0][2]
+    out.geojson:1:112: error: the ring isn't closed: it starts at [170, 0] but ends at [-170, 0] [unclosed-ring]
+        at coordinates[1][0][3]
+    out.geojson:1:124: error: a ring needs at least 4 positions, but this has 2 [too-few-positions]
+        at coordinates[2][0]
+    out.geojson:1:131: error: the ring isn't closed: it starts at [0, 0] but ends at [1, 1] [unclosed-ring]
+        at coordinates[2][0][1]
+    out.geojson: failed: 0 features, 3 errors, 1 warning
+
+    """
+  with_tool(() => {
+    expect run_command("--repair out.geojson", input: map) == CommandResult { exit_code: 1, stdout }
+    expect read_file("out.geojson")
+      == map.replace("[10, 1],  [11.50, 1]", "[11.50, 1],  [10, 1],  [10, 0]")
+  })
+}
+
+test "a map that's cut short isn't repaired" with scenarios {
+  map = """
+    \{"type":"Point","coordinates":[47.6,-122.3}
+
+    """
+  stdout = """
+    cut.geojson:1:43: error: expected a comma or ], but found '}' [not-json]
+    cut.geojson: failed: 0 features, 1 error, 0 warnings
+
+    """
+  with_tool(() => {
+    write_file("cut.geojson", map)
+    expect run_command("--repair out.geojson cut.geojson") == CommandResult { exit_code: 1, stdout }
+    expect read_file("out.geojson") is none
+  })
+}
+
+test "a copy in a missing folder is named in the error" with scenarios {
+  with_tool(() => {
+    map = `{"type":"Point","coordinates":[47.6,-122.3]}` + "\n"
+    result = run_command("--repair missing/out.geojson", input: map)
+    expect result.exit_code == 3 and result.stdout == ""
+    expect result.stderr.contains("missing/out.geojson")
+  })
+}

@@ -27,3 +27,23 @@ code=0
 [ "$code" = 1 ]
 grep -qxF '    at coordinates[0][1000001]' out
 grep -qxF 'long: failed: 0 features, 1 error, 0 warnings' out
+
+# Both are repaired.
+"$PROGRAM" --repair many.new many > out
+grep -qxF 'many: repaired: 0 positions swapped back, 0 rings closed, 100,000 rings reversed' out
+sed 's/\[0,1\],\[1,1\]/[1,1],[0,1]/g' many | cmp - many.new
+"$PROGRAM" --repair long.new long > out
+grep -qxF 'long: repaired: 0 positions swapped back, 1 ring closed, 0 rings reversed' out
+sed 's/]]]}$/],[10.000000,50]]]}/' long | cmp - long.new
+
+# One polygon with 100,000 holes. Each of its rings is swapped, unclosed and backward.
+awk 'BEGIN {
+  printf "{\"type\":\"Polygon\",\"coordinates\":[["
+  for (i = 0; i < 100000; i++) printf "[9,100.%06d],", i
+  printf "[0,101]]"
+  for (i = 0; i < 100000; i++) printf ",[[7,100.6],[7,100.7],[8,100.6]]"
+  printf "]}"
+}' > holes
+"$PROGRAM" --repair holes.new holes > out
+grep -qxF 'holes: repaired: 400,001 positions swapped back, 100,001 rings closed, 100,001 rings reversed' out
+grep -qxF 'holes.new: passed: 0 features, 0 errors, 0 warnings' out
