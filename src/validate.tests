@@ -3,6 +3,8 @@ import tasks
 import ./helpers { collection, feature, geometry }
 import ./planted { Mistake, Park, Plan }
 import ./problem { Kind }
+import ./repair { repair }
+import ./report { Repairs }
 import ./syntax { Value }
 
 // A rectangle's edges. All are in a park that crosses the antimeridian, and two of them touch it.
@@ -138,6 +140,33 @@ test "with any one value replaced, a map is still checked, and each problem is i
       }
     }
   }
+}
+
+test "with any one value replaced, a map's repair keeps every byte, and is final" {
+  text = sample.utf8() else panic("the sample is UTF-8")
+  for (start, end) in spans(syntax.parse(text), text) {
+    for odd in odd_values {
+      expect_harmless_repair("{text[..start]}{odd}{text[end..]}", park)
+    }
+  }
+}
+
+test "in a map of any shape, a repair keeps every byte, and is final" (plan: Plan) {
+  map = plan.write()
+  bounds = map.bounds.map(edges => Bounds.from_numbers(edges.split(',').list()))
+  expect_harmless_repair(map.text, bounds)
+}
+
+fn expect_harmless_repair(map: Str, bounds: Bounds?) {
+  first = repair(map, bounds) else panic("the map is JSON")
+  var added = List.filled(256, 0)
+  for byte in first.bytes { added[byte] += 1 }
+  for byte in map.bytes { added[byte] -= 1 }
+  expect added.min() == 0 and added['['] == first.repairs.closed
+  if first.repairs == Repairs {} { expect first.bytes == map.bytes }
+
+  second = repair(first.bytes, bounds) else panic("the copy is JSON")
+  expect second.bytes == first.bytes and second.repairs == Repairs {}
 }
 
 // Where this value starts and ends, and each one inside it.
