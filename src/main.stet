@@ -58,6 +58,32 @@ fn check_file(file: cli.File?, park: Bounds?) -> Outcome {
 }
 
 fn repair_file(files: [cli.FileOrDash], target: cli.FileOrDash, park: Bounds?) -> Outcome {
+  // One map is read and repaired, and the result is saved once, under the name that was given.
+  claim before read_map(file) { files.size <= 1 and file == files.first()?.file() }
+  claim before repair(bytes, bounds) {
+    bounds == park and last read_map returned some(map) and map == bytes
+  }
+
+  claim io.save_new.calls.size <= 1
+  claim before io.save_new(path, bytes, _) {
+    path == target.path() and last repair returned some(repaired) and repaired.bytes == bytes
+  }
+
+  // Once a copy is saved, the verdict is that of its check. Without one, the map never passes.
+  claim if result is :passed { save_copy returned _ }
+  claim after save_copy returned _ { print_report called }
+  claim before print_report(report, _, _) {
+    last validate(bytes, given) returned checked
+      and identical(report, checked)
+      and given == park
+      and (save_copy never called or (last save_copy(_, saved) returned _ and saved == bytes))
+  }
+
+  claim every print_report returned outcome { outcome == result }
+
+  // Nothing is printed if the repair is refused, or the copy can't be saved.
+  claim if result is :refused | :unreadable | :not_saved { print_report never called }
+
   if files.size > 1 { return refuse("--repair takes only one map") }
   new_file = target.file() else return refuse("--repair can't write to -, so name a new file")
 
@@ -103,6 +129,12 @@ fn read_map(file: cli.File?) -> List<u8>? {
 fn name_of(file: cli.File?) -> Text { file?.text() else "<stdin>" }
 
 fn print_report(report: Report, name: Str, preface: [Text] = []) -> Outcome {
+  claim if io.with_stdout returned _ {
+    result == if report.passes() { :passed } else { :failed }
+  } else {
+    result is :output_lost
+  }
+
   io.with_stdout(add => {
     for line in preface { add("{line}\n") }
     report.each_line(name, line => add("{line}\n"))
@@ -162,8 +194,24 @@ fn main() -> u8 {
 
   claim before check_file(_, park) { last read_park returned given and given == park }
 
-  // No file that's already there is ever changed.
+  // With --repair, its arguments reach the repair, which decides the exit code.
+  claim after cli.read<Options> returned options {
+    read_park failed _ or options.repair is none or repair_file called
+  }
+
+  claim before repair_file(files, target, park) {
+    last cli.read<Options> returned options
+      and files == options.files
+      and target == options.repair
+      and last read_park returned given
+      and given == park
+  }
+
+  claim every repair_file returned outcome { outcome.exit_code == result }
+
+  // No file that's already there is ever changed, and only a repair makes a new one.
   claim never uses files except [files.read, io.save_new]
+  claim never uses files except [files.read, repair_file]
 
   options = cli.read<Options>("parkcheck") catch e { return cli.report(e) }
   park = read_park(options.bounds) catch e { return cli.report(e) }

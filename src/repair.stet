@@ -11,6 +11,8 @@ pub data Repaired { bytes: List<u8>, repairs: Repairs }
 
 // Returns none if the file isn't JSON.
 pub fn repair(file: [u8], park: Bounds? = none) -> Repaired? {
+  claim (result is none) == (read_tree(file.strip_prefix(byte_order_mark) else file) fails _)
+
   text = file.strip_prefix(byte_order_mark) else file
   root = read_tree(text) catch _ { return none }
   checked = objects.check(root, park)
@@ -25,15 +27,17 @@ pub fn repair(file: [u8], park: Bounds? = none) -> Repaired? {
       for chain in group {
         if chain.is_changed() { writer.add_chain(chain) }
         swaps.extend(chain.swaps)
-        if chain.was_closed { closings.extend(chain.slots.last_items(1)) }
         if chain.was_reversed { repairs.reversed += 1 }
+        if chain.was_closed {
+          closings.extend(chain.slots.last_items(1))
+          repairs.closed += 1
+        }
       }
     }
 
     problem = checked.problems.get(geometry.first_problem) else panic("no problem is ever removed")
     entries.append(entries_for(swaps, closings, problem.feature))
-    repairs.swapped += swaps.size
-    repairs.closed += closings.size
+    repairs.swapped = repairs.swapped.checked_add(swaps.size) else panic("each swap is in the file")
   }
 
   repairs.findings = locate(entries, text, root)

@@ -52,6 +52,11 @@ fn Writer.add_span(edit self, start: Int, end: Int) {
 const number_chars = ascii_set("0123456789+-.eE")
 const position_chars = ascii_set_where(c => c != ']')
 
-fn Writer.end_of_number(self, offset: Size) -> Size { @text.skip(offset, number_chars) }
+fn Writer.end_of_number(self, offset: Size) -> Size { @skip(offset, number_chars) }
 
-fn Writer.end_of_position(self, offset: Size) -> Size { @text.skip(offset, position_chars) + 1 }
+fn Writer.end_of_position(self, offset: Size) -> Size { @skip(offset, position_chars) + 1 }
+
+fn Writer.skip(self, offset: Size, set: AsciiSet) -> Size {
+  if offset > @text.size { panic("a value's offset is within the text") }
+  @text.skip(offset, set)
+}
