@@ -12,6 +12,7 @@ import ./marks {
 import ./order { Fault, judge }
 import ./position { Position }
 import ./problem { Kind, Problem, wrong_value }
+import ./remedies { area_if_backward }
 import ./ring { Role, closure_problem, direction_problem, sliver_problem }
 import ./structure {
   are_positions, has_shape, has_structure_error, is_line, is_polygon, is_ring, tracks_structure,
@@ -61,11 +62,16 @@ pub fn vertex_of(value: Value, park: Bounds?) -> Vertex? {
 
 // Twice the area of a ring that the check calls backward. It's none for any other.
 pub fn backward_area(ring: [Value], role: Role, park: Bounds?) -> i128? {
+  claim result == area_if_backward(ring, role, park)
+
   var checker = Checker { park }
   vertices = checker.check_positions(ring)
   if not checker.check_edges(vertices, proof_only(ring)) { return none }
   checker.check_direction(0, role, vertices, proof_only(ring))
+  proof backward_marks(checker.problems)
+  proof only_direction_is_backward(ring, park)
   if not checker.problems.any(problem => problem.kind is :backward_ring) { return none }
+  proof points_are_read(vertices, ring, park)
   unsigned_twice_area(vertices.filter_map(vertex => vertex?.point))
 }
 

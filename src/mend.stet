@@ -1,7 +1,13 @@
 // Decides one geometry's repairs, and makes them on its positions. It asks the check what's wrong.
+import ./anatomy { is_position, items_of }
 import ./antimeridian { is_stretched }
 import ./bounds { Bounds }
 import ./coordinates { Shape, backward_area, vertex_of }
+import ./promises { looks_swapped }
+import ./remedies {
+  area_if_backward, has_swap, is_called_unclosed, is_closed_and_backward, is_due_closing,
+  is_exchanged, is_in_doubt, is_swapped_back, looks_right, role_at, seems_misordered,
+}
 import ./ring { closure_problem }
 import ./syntax { Value }
 
@@ -36,6 +42,8 @@ fn chain_of(take positions: List<Value>) -> Chain {
 }
 
 pub fn mend(edit groups: List<Group>, shape: Shape, park: Bounds?) {
+  claim if is_in_doubt(old groups, park) { identical(groups, old groups) }
+
   // Half a trail swapped back is worse than none.
   if has_position(groups, each => is_swapped(each, park))
       and has_position(
@@ -59,20 +67,36 @@ fn has_position(groups: [Group], is_wanted: fn(Value) -> Bool) -> Bool {
 }
 
 fn is_swapped(position: Value, park: Bounds?) -> Bool {
+  claim result == looks_swapped(position, park)
+
   vertex_of(position, park)?.fault?.kind == :swapped
 }
 
 fn is_surely_right(position: Value, park: Bounds?) -> Bool {
+  claim result == looks_right(position, park)
+
   var reversed = copy position
   exchange_numbers(edit reversed)
   is_swapped(reversed, park)
 }
 
 fn exchange_numbers(edit position: Value) {
+  claim if items_of(old position).size >= 2 {
+    is_exchanged(old position, position)
+  } else {
+    identical(position, old position)
+  }
+
   if edit position.content is :array(numbers) and numbers.size >= 2 { numbers.swap(0, 1) }
 }
 
 fn Chain.swap_back(edit self, park: Bounds?) {
+  claim @positions.size == (old @positions).size
+  claim every i in 0..@positions.size { is_swapped_back((old @positions)[i], @positions[i], park) }
+  claim @swaps
+    == old @swaps
+      + (old @positions).filter(each => looks_swapped(each, park)).map(each => each.offset)
+
   for edit position in @positions {
     if is_swapped(position, park) {
       exchange_numbers(edit position)
@@ -85,18 +109,28 @@ fn Chain.swap_back(edit self, park: Bounds?) {
 const min_positions_to_close = 3
 
 fn Chain.close(edit self, park: Bounds?) {
+  claim if is_due_closing(old @positions, park) {
+    @was_closed and identical(@positions[..], old @positions + [(old @positions)[0]])
+  } else {
+    identical(self, old self)
+  }
+
   if not should_close(@positions, park) { return }
   @positions.push(@positions[0])
   @was_closed = true
 }
 
 fn should_close(ring: [Value], park: Bounds?) -> Bool {
+  claim result == is_due_closing(ring, park)
+
   if ring.size < min_positions_to_close or not is_open(ring) { return false }
   points = ring.filter_map(position => vertex_of(position, park)?.point)
   points.size == ring.size and not is_stretched(points[points.size - 1], points[0])
 }
 
 fn is_open(ring: [Value]) -> Bool {
+  claim result == is_called_unclosed(ring)
+
   if ring.is_empty() { return false }
   first = vertex_of(ring[0], none) else return false
   last = vertex_of(ring[ring.size - 1], none) else return false
@@ -104,6 +138,21 @@ fn is_open(ring: [Value]) -> Bool {
 }
 
 fn reverse_rings(edit rings: Group, park: Bounds?) {
+  claim rings.size == (old rings).size
+  claim every i in 0..rings.size {
+    before = (old rings)[i]
+    if is_closed_and_backward(before.positions, role_at(i), park)
+        and not seems_misordered(old rings, park) {
+      identical(rings[i], Chain {
+        ..before,
+        positions: before.positions.reversed(),
+        was_reversed: true,
+      })
+    } else {
+      identical(rings[i], before)
+    }
+  }
+
   areas = List.filled_by(rings.size, i => {
     backward_area(rings[i].positions, if i == 0 { :outer } else { :hole }, park)
   })

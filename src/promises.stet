@@ -23,7 +23,7 @@ spec fn is_unclosed(part: Part) -> Bool {
     and has_gap(numbers_of(first), numbers_of(last))
 }
 
-spec fn looks_swapped(value: Value, park: Bounds?) -> Bool {
+pub spec fn looks_swapped(value: Value, park: Bounds?) -> Bool {
   is_position(value) and has_swap_evidence(angle_at(value, 0), angle_at(value, 1), park)
 }
 
