@@ -1,15 +1,20 @@
 // Decides one geometry's repairs, and makes them on its positions. It asks the check what's wrong.
+part proofs/mend
+
 import ./anatomy { is_position, items_of }
 import ./antimeridian { is_stretched }
 import ./bounds { Bounds }
 import ./coordinates { Shape, backward_area, vertex_of }
+import ./marks { point_of }
 import ./promises { looks_swapped }
 import ./remedies {
-  area_if_backward, has_swap, is_called_unclosed, is_closed_and_backward, is_due_closing,
-  is_exchanged, is_in_doubt, is_swapped_back, looks_right, role_at, seems_misordered,
+  area_if_backward, has_swap, is_called_unclosed, is_closing, is_reversing, is_swapping, points_of,
+  is_due_closing, is_exchanged, is_faithful, is_settled, is_due_swapping, is_due_reversing,
+  is_in_doubt, is_swapped_back, looks_right, role_at, seems_misordered,
 }
-import ./ring { closure_problem }
+import ./ring { Role, closure_problem }
 import ./syntax { Value }
+import ./winding { is_reverse, reversing_turns_it_around }
 
 // The positions of a point, a line or a ring, and what has been done to them. A position or a
 // number keeps its offset when it's moved, and `slots` has the offsets in the file's order.
@@ -42,7 +47,27 @@ fn chain_of(take positions: List<Value>) -> Chain {
 }
 
 pub fn mend(edit groups: List<Group>, shape: Shape, park: Bounds?) {
-  claim if is_in_doubt(old groups, park) { identical(groups, old groups) }
+  spec are_rings = shape is :polygon | :polygons
+
+  // A geometry is left alone just if its swaps are in doubt, or no repair is due. Otherwise none is
+  // due afterward, so a second call changes nothing.
+  claim if is_in_doubt(old groups, park) {
+    identical(groups, old groups)
+  } else {
+    every group in groups { is_settled(group, are_rings, park) }
+  }
+
+  claim if every group in old groups { is_settled(group, are_rings, park) } {
+    identical(groups, old groups)
+  }
+
+  claim groups.size == (old groups).size
+  claim is_in_doubt(old groups, park) or every g in 0..groups.size {
+    before = (old groups)[g]
+    groups[g].size == before.size and every i in 0..before.size {
+      before[i].is_changed() or is_faithful(before[i], groups[g][i], park)
+    }
+  }
 
   // Half a trail swapped back is worse than none.
   if has_position(groups, each => is_swapped(each, park))
@@ -53,13 +78,28 @@ pub fn mend(edit groups: List<Group>, shape: Shape, park: Bounds?) {
     return
   }
 
-  for edit group in groups {
-    for edit chain in group { chain.swap_back(park) }
-    if shape is :polygon | :polygons {
-      for edit ring in group { ring.close(park) }
-      reverse_rings(edit group, park)
-    }
+  for edit group in groups { mend_group(edit group, shape is :polygon | :polygons, park) }
+}
+
+fn mend_group(edit group: Group, are_rings: Bool, park: Bounds?) {
+  claim group.size == (old group).size
+  claim every i in 0..group.size {
+    (old group)[i].is_changed() or is_faithful((old group)[i], group[i], park)
   }
+
+  claim is_settled(group, are_rings, park)
+  claim if is_settled(old group, are_rings, park) { identical(group, old group) }
+
+  spec written = group
+  for edit chain in group { chain.swap_back(park) }
+  spec swapped = group
+  proof swapping_is_harmless(written, swapped, park)
+  if not are_rings { return }
+
+  for edit ring in group { ring.close(park) }
+  spec closed = group
+  reverse_rings(edit group, park)
+  proof ring_repairs_are_harmless(written, swapped, closed, group, park)
 }
 
 fn has_position(groups: [Group], is_wanted: fn(Value) -> Bool) -> Bool {
@@ -91,13 +131,17 @@ fn exchange_numbers(edit position: Value) {
 }
 
 fn Chain.swap_back(edit self, park: Bounds?) {
-  claim @positions.size == (old @positions).size
-  claim every i in 0..@positions.size { is_swapped_back((old @positions)[i], @positions[i], park) }
-  claim @swaps
-    == old @swaps
-      + (old @positions).filter(each => looks_swapped(each, park)).map(each => each.offset)
+  claim is_swapping(old self, self, park)
+  claim not is_due_swapping(self, park)
 
-  for edit position in @positions {
+  spec written = @positions
+  for i, edit position in @positions {
+    invariant every done in 0..i { is_swapped_back(written[done], @positions[done], park) }
+    invariant every done in 0..i { not looks_swapped(@positions[done], park) }
+    invariant @swaps
+      == old @swaps
+        + written[..i].filter(each => looks_swapped(each, park)).map(each => each.offset)
+
     if is_swapped(position, park) {
       exchange_numbers(edit position)
       @swaps.push(position.offset)
@@ -109,11 +153,7 @@ fn Chain.swap_back(edit self, park: Bounds?) {
 const min_positions_to_close = 3
 
 fn Chain.close(edit self, park: Bounds?) {
-  claim if is_due_closing(old @positions, park) {
-    @was_closed and identical(@positions[..], old @positions + [(old @positions)[0]])
-  } else {
-    identical(self, old self)
-  }
+  claim is_closing(old self, self, park)
 
   if not should_close(@positions, park) { return }
   @positions.push(@positions[0])
@@ -140,17 +180,7 @@ fn is_open(ring: [Value]) -> Bool {
 fn reverse_rings(edit rings: Group, park: Bounds?) {
   claim rings.size == (old rings).size
   claim every i in 0..rings.size {
-    before = (old rings)[i]
-    if is_closed_and_backward(before.positions, role_at(i), park)
-        and not seems_misordered(old rings, park) {
-      identical(rings[i], Chain {
-        ..before,
-        positions: before.positions.reversed(),
-        was_reversed: true,
-      })
-    } else {
-      identical(rings[i], before)
-    }
+    is_reversing((old rings)[i], rings[i], is_due_reversing(old rings, i, park))
   }
 
   areas = List.filled_by(rings.size, i => {

@@ -17,7 +17,7 @@ pub spec fn looks_right(value: Value, park: Bounds?) -> Bool {
 }
 
 pub spec fn has_swap(groups: [Group], park: Bounds?) -> Bool {
-  groups.any(group => group.any(chain => chain.positions.any(each => looks_swapped(each, park))))
+  groups.any(group => group.any(chain => is_due_swapping(chain, park)))
 }
 
 pub spec fn is_in_doubt(groups: [Group], park: Bounds?) -> Bool {
@@ -74,6 +74,60 @@ pub spec fn seems_misordered(rings: [Chain], park: Bounds?) -> Bool {
     }
 }
 
-pub spec fn is_closed_and_backward(ring: [Value], role: Role, park: Bounds?) -> Bool {
-  area_if_backward(ring, role, park) is not none and not is_called_unclosed(ring)
+pub spec fn is_due_reversing(rings: [Chain], index: Int, park: Bounds?) -> Bool {
+  0 <= index < rings.size
+    and area_if_backward(rings[index].positions, role_at(index), park) is not none
+    and not is_called_unclosed(rings[index].positions)
+    and not seems_misordered(rings, park)
+}
+
+// Each of the next three says all that one step does to a chain.
+pub spec fn is_swapping(before: Chain, after: Chain, park: Bounds?) -> Bool {
+  (had, has) = (before.positions, after.positions)
+  identical(after, Chain { ..before, positions: has, swaps: after.swaps })
+    and after.swaps
+      == before.swaps + had.filter(each => looks_swapped(each, park)).map(each => each.offset)
+    and has.size == had.size
+    and every i in 0..had.size { is_swapped_back(had[i], has[i], park) }
+}
+
+pub spec fn is_closing(before: Chain, after: Chain, park: Bounds?) -> Bool {
+  if not is_due_closing(before.positions, park) { return identical(after, before) }
+  identical(after, Chain { ..before, positions: after.positions, was_closed: true })
+    and identical(after.positions[..], before.positions + [before.positions[0]])
+}
+
+pub spec fn is_reversing(before: Chain, after: Chain, is_due: Bool) -> Bool {
+  if not is_due { return identical(after, before) }
+  identical(after, Chain { ..before, positions: before.positions.reversed(), was_reversed: true })
+}
+
+// Rule 8 in NOTES.md. Each position is still there, as it was or swapped back, and the chain owns
+// up to every change.
+pub spec fn is_faithful(before: Chain, after: Chain, park: Bounds?) -> Bool {
+  (had, has) = (before.positions, after.positions)
+  after.slots == before.slots
+    and after.swaps == had.filter(each => looks_swapped(each, park)).map(each => each.offset)
+    and has.size == had.size + Int(after.was_closed)
+    and (had.size > 0 or has.size == 0)
+    and every i in 0..has.size {
+      is_swapped_back(
+        had[if i < had.size { i } else { 0 }],
+        has[if after.was_reversed { has.size - 1 - i } else { i }],
+        park,
+      )
+    }
+}
+
+pub spec fn is_due_swapping(chain: Chain, park: Bounds?) -> Bool {
+  chain.positions.any(position => looks_swapped(position, park))
+}
+
+// Rule 9. Whether no repair is due.
+pub spec fn is_settled(group: [Chain], are_rings: Bool, park: Bounds?) -> Bool {
+  every i in 0..group.size {
+    not is_due_swapping(group[i], park)
+      and not (are_rings
+        and (is_due_closing(group[i].positions, park) or is_due_reversing(group, i, park)))
+  }
 }
