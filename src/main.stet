@@ -220,6 +220,8 @@ fn main() -> u8 {
   var exit_code: u8 = 0
   for i, file in options.files {
     invariant every done in options.files[..i] { check_file(file: done.file()) called }
+
+    // The code so far is always some file's.
     invariant i == 0 or any check_file returned outcome { outcome.exit_code == exit_code }
 
     exit_code = max(exit_code, check_file(file.file(), park).exit_code)

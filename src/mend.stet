@@ -1,16 +1,15 @@
 // Decides one geometry's repairs, and makes them on its positions. It asks the check what's wrong.
 part proofs/mend
 
-import ./anatomy { is_position, items_of }
+import ./anatomy { items_of }
 import ./antimeridian { is_stretched }
 import ./bounds { Bounds }
 import ./coordinates { Shape, backward_area, vertex_of }
-import ./marks { point_of }
 import ./promises { looks_swapped }
 import ./remedies {
-  area_if_backward, has_swap, is_called_unclosed, is_closing, is_reversing, is_swapping, points_of,
-  is_due_closing, is_exchanged, is_faithful, is_settled, is_due_swapping, is_due_reversing,
-  is_in_doubt, is_swapped_back, looks_right, role_at, seems_misordered,
+  area_if_backward, is_called_unclosed, is_closing, is_due_closing, is_due_reversing,
+  is_due_swapping, is_exchanged, is_faithful, is_in_doubt, is_reversing, is_settled, is_swapping,
+  looks_right, points_of, role_at, seems_misordered,
 }
 import ./ring { Role, closure_problem }
 import ./syntax { Value }
@@ -136,8 +135,6 @@ fn Chain.swap_back(edit self, park: Bounds?) {
 
   spec written = @positions
   for i, edit position in @positions {
-    invariant every done in 0..i { is_swapped_back(written[done], @positions[done], park) }
-    invariant every done in 0..i { not looks_swapped(@positions[done], park) }
     invariant @swaps
       == old @swaps
         + written[..i].filter(each => looks_swapped(each, park)).map(each => each.offset)

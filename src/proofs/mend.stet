@@ -10,18 +10,6 @@ proof fn swapping_is_harmless(written: [Chain], swapped: [Chain], park: Bounds?)
   }
 
   claim if is_settled(written, false, park) { identical(swapped, written) }
-
-  prove every i in 0..written.size {
-    is_due_swapping(written[i], park) or identical(swapped[i], written[i])
-  } by {
-    no_swap_no_change(written[i], swapped[i], park)
-  }
-}
-
-proof fn no_swap_no_change(before: Chain, after: Chain, park: Bounds?) {
-  require is_swapping(before, after, park)
-
-  claim is_due_swapping(before, park) or identical(after, before)
 }
 
 proof fn ring_repairs_are_harmless(
@@ -48,50 +36,8 @@ proof fn ring_repairs_are_harmless(
   claim is_settled(mended, true, park)
   claim if is_settled(swapped, true, park) { identical(mended, swapped) }
 
-  prove every i in 0..written.size {
-    written[i].is_changed() or is_faithful(written[i], mended[i], park)
-  } by {
-    ring_is_faithful(
-      written[i],
-      swapped[i],
-      closed[i],
-      mended[i],
-      is_due_reversing(closed, i, park),
-      park,
-    )
-  }
-
-  prove every i in 0..closed.size {
-    not is_due_swapping(closed[i], park) and not is_due_closing(closed[i].positions, park)
-  } by {
-    closing_settles(swapped[i], closed[i], park)
-  }
-
   reversing_settles(closed, mended, park)
   prove if is_settled(swapped, true, park) { identical(closed, swapped) }
-}
-
-proof fn ring_is_faithful(
-  written: Chain,
-  swapped: Chain,
-  closed: Chain,
-  mended: Chain,
-  is_due: Bool,
-  park: Bounds?,
-) {
-  require is_swapping(written, swapped, park),
-    is_closing(swapped, closed, park),
-    is_reversing(closed, mended, is_due)
-
-  claim written.is_changed() or is_faithful(written, mended, park)
-
-  prove written.is_changed() or is_faithful(written, closed, park)
-}
-
-proof fn closing_settles(before: Chain, after: Chain, park: Bounds?) {
-  require is_closing(before, after, park), not is_due_swapping(before, park)
-
-  claim not is_due_swapping(after, park) and not is_due_closing(after.positions, park)
 }
 
 proof fn reversing_settles(before: [Chain], after: [Chain], park: Bounds?) {
@@ -106,9 +52,8 @@ proof fn reversing_settles(before: [Chain], after: [Chain], park: Bounds?) {
 
   claim is_settled(after, true, park)
 
-  if seems_misordered(before, park) {
-    prove identical(after, before)
-  } else {
+  // If the rings seem misordered, none was reversed, so they still do.
+  if not seems_misordered(before, park) {
     prove every i in 0..before.size {
       not is_due_swapping(after[i], park)
         and not is_due_closing(after[i].positions, park)

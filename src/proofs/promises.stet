@@ -31,16 +31,7 @@ proof fn mark_is_reported(problems: [Problem], parts: [Part], park: Bounds?, mar
       and any problem in problems { problem.kind == mark.kind and problem.offset == mark.offset })
     == any part in parts { part_marks(part, park).has(mark) }
 
-  mark_has_problem(problems, mark)
   mark_has_part(parts, park, mark)
-}
-
-proof fn mark_has_problem(problems: [Problem], mark: Mark) {
-  claim marks_in(problems).has(mark)
-    == (is_marked(mark.kind)
-      and any problem in problems { problem.kind == mark.kind and problem.offset == mark.offset })
-
-  if problems.size > 0 { mark_has_problem(problems[..problems.size - 1], mark) }
 }
 
 proof fn mark_has_part(parts: [Part], park: Bounds?, mark: Mark) {
@@ -131,7 +122,6 @@ proof fn part_is_answered(problems: [Problem], parts: [Part], park: Bounds?, par
 
   if is_unclosed(part) and part.positions.last() is some(last) {
     gap = Mark { kind: :unclosed_ring, offset: last.offset }
-    prove part_marks(part, park).has(gap)
     mark_is_reported(problems, parts, park, gap)
   } else if part.positions.find_where(value => looks_swapped(value, park) or is_off_globe(value))
       is some(index) {
