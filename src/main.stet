@@ -18,8 +18,8 @@ import ./validate { validate }
 // read.
 data Options {
   files: List<cli.FileOrDash>,
-  bounds: Text?,            // the park's west, south, east and north edges, in degrees
-  repair: cli.FileOrDash?,  // write a repaired copy of one map to this new file, and check the copy
+  bounds: Text?,      // the park's west, south, east and north edges, in degrees
+  repair: cli.File?,  // write a repaired copy of one map to this new file, and check the copy
 }
 
 Options is cli.Cli {
@@ -57,7 +57,7 @@ fn check_file(file: cli.File?, park: Bounds?) -> Outcome {
   print_report(validate(bytes, park), name_of(file))
 }
 
-fn repair_file(files: [cli.FileOrDash], target: cli.FileOrDash, park: Bounds?) -> Outcome {
+fn repair_file(files: [cli.FileOrDash], target: cli.File, park: Bounds?) -> Outcome {
   // One map is read and repaired, and the result is saved once, under the name that was given.
   claim before read_map(file) { files.size <= 1 and file == files.first()?.file() }
   claim before repair(bytes, bounds) {
@@ -84,24 +84,21 @@ fn repair_file(files: [cli.FileOrDash], target: cli.FileOrDash, park: Bounds?) -
   // Nothing is printed if the repair is refused, or the copy can't be saved.
   claim if result is :refused | :unreadable | :not_saved { print_report never called }
 
-  if files.size > 1 { return refuse("--repair takes only one map") }
-  new_file = target.file() else return refuse("--repair can't write to -, so name a new file")
+  if files.size > 1 {
+    _ = cli.report(cli.invalid("parkcheck", "--repair takes only one map"))
+    return :refused
+  }
 
   // If we can't look there, saving will say why. It never replaces anything either.
-  is_taken = io.exists(new_file.path()) catch _ { false }
-  if is_taken { return save_failure(io.error(new_file.path(), :exists)) }
+  is_taken = io.exists(target.path()) catch _ { false }
+  if is_taken { return save_failure(io.error(target.path(), :exists)) }
 
   file = files.first()?.file()
   bytes = read_map(file) else return :unreadable
   repaired = repair(bytes, park) else return print_report(validate(bytes, park), name_of(file))
   report = validate(repaired.bytes, park)
-  save_copy(new_file.path(), repaired.bytes) catch e { return save_failure(e) }
-  print_report(report, new_file.text(), preface: repaired.repairs.lines(name_of(file)))
-}
-
-fn refuse(reason: LogLine) -> Outcome {
-  _ = cli.report(cli.invalid("parkcheck", reason))
-  :refused
+  save_copy(target.path(), repaired.bytes) catch e { return save_failure(e) }
+  print_report(report, target.text(), preface: repaired.repairs.lines(name_of(file)))
 }
 
 // If this fails, it has left nothing at the path.

@@ -140,6 +140,7 @@ test "bounds whose west and east seem to be mixed up get a note" with scenarios 
 test "the command line is explained" with scenarios {
   with_tool(() => {
     expect run_command("--help").stdout.contains("usage: parkcheck")
+    expect not run_command("--help").stdout.contains("standard input or output")
     expect run_command("--merge good").exit_code == 2
   })
 }
@@ -167,7 +168,7 @@ test "a map that needs nothing is copied exactly, from a file or standard input"
 table Refusal    | arguments: Str                 | exit_code: Int | reason: Str {
   two_maps       | "--repair new good good"       | 2              | "only one map"
   input_twice    | "--repair new - -"             | 2              | "only one map"
-  dash           | "--repair - good"              | 2              | "can't write to -"
+  dash           | "--repair - good"              | 2              | "--repair: - isn't accepted"
   lost_map       | "--repair new lost"            | 2              | `"lost": no such file`
   wrong_bounds   | "--repair new --bounds 1 good" | 2              | "--bounds must be"
   same_file      | "--repair good good"           | 2              | `"good": it already exists`

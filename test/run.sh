@@ -56,3 +56,10 @@ expect_exit 3 sh -c 'ulimit -f 8; "$PROGRAM" --repair folder/part padded'
 expect_text err folder/part
 [ ! -s out ]
 [ -z "$(ls -A folder)" ]
+
+# A whole copy is kept even if its report is lost.
+if [ -w /dev/full ]; then
+  expect_exit 3 sh -c '"$PROGRAM" --repair kept good > /dev/full'
+  expect_text err 'the report is incomplete'
+  cmp good kept
+fi
