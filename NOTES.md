@@ -63,3 +63,5 @@
   at the first, and a closing is at the ring's old last position, after any swap there.
 - Anything at COPY, even a broken link, gives exit code 2 whatever the map holds. A map that isn't
   JSON gets its usual report and no copy. A copy that can't be written in full leaves nothing.
+- If the whole copy is in place but its folder can't be synced, it counts as written, with a note on
+  standard error.

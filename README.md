@@ -1,7 +1,8 @@
 # parkcheck
 
 Checks a park's GeoJSON maps (RFC 7946) before they're published, and reports each problem with its
-feature and its place in the file. It only reads, and offers no repairs.
+feature and its place in the file. It can also write a repaired copy of a map, but never changes a
+file that's already there.
 
     stet build -o tmp/parkcheck
     tmp/parkcheck --bounds 179.8,-17,-179.8,-16.6 examples/park.geojson
@@ -27,6 +28,29 @@ where it makes the latitude impossible, so give it for a park between 90°W and 
 It exits with 0 if no map has an error, even with warnings, and 1 if one has. It exits with 2 for a
 wrong option or a file that can't be read, and 3 if the report couldn't be written. A closed pipe,
 as after `| head`, ends it with 141.
+
+## Repairing a map
+
+    tmp/parkcheck --repair tmp/fixed.geojson examples/park.geojson
+
+```
+examples/park.geojson:6:52: repaired: feature 1 "Lookout bench" (id "b-7"): 1 position swapped back [swapped]
+    at features[0].geometry.coordinates
+examples/park.geojson:19:64: repaired: feature 3 "Picnic lawn": ring closed [unclosed-ring]
+    at features[2].geometry.coordinates[0][3]
+examples/park.geojson: repaired: 1 position swapped back, 1 ring closed, 1 ring reversed
+tmp/fixed.geojson: passed: 4 features, 0 errors, 0 warnings
+```
+
+`--repair COPY` takes one map, from a file or standard input, and works with `--bounds`. It swaps
+positions back, closes rings and reverses backward ones, except in the doubtful cases that NOTES.md
+lists. Nothing else is repaired, and every other byte is kept. It lists the swaps and closings,
+counts the reversals, and then prints the check of the copy, whose exit code it takes. The copy is
+kept even if it fails that check.
+
+There's no copy if the map isn't JSON (exit code 1), if there are several maps, the map can't be
+read, COPY is `-` or something is already there (2), or if it can't be written in full (3). A run
+that's killed as it saves may leave a hidden file beside COPY, but never a part under that name.
 
 ## What it checks
 
@@ -66,7 +90,8 @@ its parts is checked by itself.
 - Other coordinate systems, GeoJSON text sequences and `geo:` URIs.
 
 A map is held in memory. One of 100 MB took about a second and 500 to 750 MB. One with very short
-numbers, or a problem at every position, can take 50 times its size.
+numbers, or a problem at every position, can take 50 times its size. Repairing 100 MB took about
+4 seconds and 900 MB, or 1.7 GB when it was all one ring.
 
 ## What's proved, and what's tested
 The proofs start from the tree that the JSON reader makes, and end at the list of problems and the
@@ -90,10 +115,16 @@ exit code. They hold for every map and every park, in a run that doesn't crash.
   members. Each of those but a foreign member fails the map.
 - **The report.** Sorting loses no problem, and each one's line and column are those of the byte
   offset that it was given.
-- **The exit code.** Unless the command line is refused, each file that's named is checked, against
-  `--bounds` if it's given. The code is the worst of theirs, and is 0 only if each was read and
-  passed, and printing didn't fail. No file is ever changed, which the limits in package.stet also
-  enforce as it runs.
+- **The exit code.** Without `--repair`, and unless the command line is refused, each file that's
+  named is checked, against `--bounds` if it's given. The code is the worst of theirs, and is 0 only
+  if each was read and passed, and printing didn't fail.
+- **Repairs,** on the lists of a geometry's positions. Each of the three steps does just what
+  NOTES.md says. A geometry whose swaps are in doubt is left alone. In any other, no position is lost
+  and no number altered, each change is recorded, and nothing is left to repair, so doing it again
+  changes nothing.
+- **Files.** The only write is one call of std's `save_new`, which replaces nothing, with `--repair`'s
+  name and the repair's bytes. The limits in package.stet also keep it to that name as it runs. A
+  repair exits with 0 only if the copy was saved and its bytes passed the check.
 
 These are only tested:
 - Reading JSON and its offsets, which is compared with another reader, and splitting `--bounds` at
@@ -101,10 +132,14 @@ These are only tested:
 - Which error a malformed map gets and where, and the warnings other than `backward-ring`,
   `outside-park` and `unsplit-crossing`. That includes whether a bbox covers its object.
 - Each problem's feature, path and wording, the counts, and the text that's printed.
+- The rest of a repair: finding each geometry's positions, the order of the steps, writing the copy's
+  text, listing and counting the changes, and leaving no copy after a failure. So it's only tested
+  that every other byte is kept, and that a copy that's read back needs no more repair.
 - That no file crashes it. No index or arithmetic in this project's code can fail, apart from counts
   that would have to pass 2^63. But a few assumptions, such as that an offset is within the file,
   are checked at run time by a `panic`, and no proof covers the libraries, memory or the stack.
 
 The tests include generated maps of every type of geometry, with planted mistakes whose features,
 lines, columns and paths are compared, maps with misplaced objects or damaged bytes or values, and
-thin rings whose direction is compared with exact arithmetic.
+thin rings whose direction is compared with exact arithmetic. Repaired copies and their listings are
+compared with a separate model's, byte for byte, and saving is tried on a failing disk and in a race.
