@@ -103,6 +103,11 @@ fn repair_file(files: [cli.FileOrDash], target: cli.File, park: Bounds?) -> Outc
 
 // If this fails, it has left nothing at the path.
 fn save_copy(path: Path, bytes: [u8]) {
+  claim if succeeds {
+    io.save_new returned _
+      or any io.read(from, _) returned found { from == path and found == bytes }
+  }
+
   io.save_new(path, bytes) catch e {
     // A save's last step, which syncs the folder, can fail when the whole copy is in place.
     is_whole = e.reason is not :exists and (io.read(path) catch _ { fail e }) == bytes
@@ -204,6 +209,7 @@ fn main() -> u8 {
       and given == park
   }
 
+  claim repair_file.calls.size <= 1
   claim every repair_file returned outcome { outcome.exit_code == result }
 
   // No file that's already there is ever changed, and only a repair makes a new one.
