@@ -1,11 +1,10 @@
 # Notes
 
 ## Open questions about the spec
-- **Does a malformed position stop a geometry's swaps?** Yes. Anything that stands where a position
-  should, such as `null` or `[1]`, is neither swapped nor surely right, so that geometry gets no
-  repair. A line or a ring that isn't an array has no positions, and stops nothing.
-- **Is the copy kept if the report can't be printed?** Yes, since it's whole by then. The exit code
-  is 3, or 141 for a closed pipe, as for any lost report.
+- **What's the extent of a map at the antimeridian?** From its least longitude to its greatest, the
+  box would go around the globe, which rule 4 forbids. So it crosses the antimeridian, with west
+  greater than east, as `--bounds` allows: `179.8,-17,-179.8,-16.6`. Does the portal take that form,
+  which is RFC 7946's? The rules for `--extent`, below, say just when it's used.
 
 ## Rules that must always hold
 1. A ring that doesn't end exactly where it starts is always an error, however small the gap.
@@ -21,6 +20,10 @@
 8. A repair changes only what it lists or counts. No number is altered, no position is lost, and
    every other byte is kept.
 9. Repairing a copy again, with the same bounds, changes nothing.
+10. If I give a map's extent as `--bounds`, no position that it counted is called swapped or outside
+    the park.
+11. `--extent` only adds its line. Every other line, the exit code and any repaired copy stay the
+    same.
 
 ## Other rules
 - An edge that's meant to go the long way, as in a mask of the world from -180 to 180, still gets
@@ -53,6 +56,8 @@
 - A geometry's swapped positions are swapped back only if each of its others is surely right, which
   means that it would be called swapped if reversed. Otherwise that geometry gets no repair at all.
   Each member of a GeometryCollection is judged by itself.
+- Anything that stands where a position should, such as `null` or `[1]`, is neither swapped nor
+  surely right. A line or a ring that isn't an array has no positions, and stops nothing.
 - A ring is left open if it has fewer than three positions, if one is malformed or out of range, or
   if the new edge would be an unsplit crossing. An open ring is never reversed.
 - If a polygon's outer ring and a hole of greater area are both called backward, none of its rings
@@ -65,3 +70,16 @@
   JSON gets its usual report and no copy. A copy that can't be written in full leaves nothing.
 - If the whole copy is in place but its folder can't be synced, it counts as written, with a note on
   standard error.
+- The copy is kept if the report can't be printed. The exit code is then 3, or 141 for a closed pipe.
+
+## Other rules for `--extent`
+- It counts the positions that the check looks at, even in a map that fails, apart from those that
+  are malformed, out of range or called swapped. Altitudes and bboxes play no part.
+- Each edge is a counted position's longitude or latitude, rounded to 12 places, with no margin.
+- The box runs from the least longitude to the greatest, unless that's over half the globe and a box
+  across the antimeridian needs only half, or the map has positions at both -180 and 180. Then it's
+  the narrowest box across the antimeridian. Of two as narrow, it's the one whose east edge is less.
+- The box never cuts through a line or a ring, so a ring around a pole gives -180 to 180. But an edge
+  that gets `unsplit-crossing` counts only by its two ends, even in a mask of the world.
+- 180 and -180 keep their signs, so a map that's all on that line can give `180,5,-180,6`.
+- With `--repair`, a map that isn't JSON gets `extent: none` in its usual report.
