@@ -1,5 +1,5 @@
 // A box on the globe, written as RFC 7946 writes a bbox (section 5).
-import ./globe { Angle, Latitude, Point, angle_of, degree, point_at, read_angle }
+import ./globe { Angle, Latitude, Point, angle_of, degree, point_at, read_angle, write_angle }
 
 // It runs east from `west` to `east`, so if `west` is the greater, it crosses the antimeridian.
 pub data Bounds { west: Angle, south: Latitude, east: Angle, north: Latitude } where south <= north
@@ -37,6 +37,11 @@ pub fn Bounds.from_numbers(numbers: [Str]) -> Bounds {
   high = point_at(read_angle(east), read_angle(north)) else fail BadBounds.bad_corner
   if low.latitude > high.latitude { fail BadBounds.upside_down }
   Bounds { west: low.longitude, south: low.latitude, east: high.longitude, north: high.latitude }
+}
+
+// In the form that --bounds takes.
+pub fn Bounds.text(self) -> Text {
+  [@west, @south, @east, @north].map(edge => write_angle(edge)).join(",")
 }
 
 pub fn Bounds.crosses_antimeridian(self) -> Bool { @west > @east }

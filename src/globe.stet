@@ -24,6 +24,11 @@ pub fn read_angle(written: Str) -> Angle? {
   Angle.of(try read_rounded(written, places: 12, limit: 180 * degree))
 }
 
+type Degrees = Decimal(12)
+
+// In degrees, as a plain decimal with no trailing zeros.
+pub fn write_angle(angle: Angle) -> Text { Degrees.units(angle).text().without_trailing_zeros() }
+
 // Whether an angle is written more finely than it's read.
 pub spec fn is_finer_than_unit(written: [u8]) -> Bool {
   opaque

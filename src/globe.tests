@@ -35,3 +35,12 @@ test "it takes the same spellings as std's floats, and gives the same values" {
     expect read_angle(text) == units?.to_int(low: -180 * degree, high: 180 * degree)
   }
 }
+
+test write_angle {
+  0                   => "0"
+  1                   => "0.000000000001"
+  -500_000_000_000    => "-0.5"
+  10_000_000_000_000  => "10"
+  -180 * degree       => "-180"
+  179_999_999_999_999 => "179.999999999999"
+}
