@@ -1,0 +1,77 @@
+import ./order { judge }
+
+fn on_equator(longitudes: [Int]) -> List<Point> {
+  longitudes.map(longitude => Point { longitude: longitude * degree, latitude: 0 })
+}
+
+// The west and east edges around some points, in whole degrees.
+fn sides(longitudes: [Int], spans: [Span] = []) -> (Int, Int)? {
+  extent = try Footprint { points: on_equator(longitudes), spans }.extent()
+  (extent.west / degree, extent.east / degree)
+}
+
+test "a box runs from the least longitude to the greatest" {
+  expect sides([]) is none
+  expect sides([7]) == (7, 7)
+  expect sides([1, -3, 2, 1]) == (-3, 2)
+  expect sides([180, 179]) == (179, 180)
+  expect sides([90, -90]) == (-90, 90)
+  expect sides([151, -122, 0]) == (-122, 151)
+}
+
+test "a park at the antimeridian isn't stretched around the globe" {
+  expect sides([179, -179]) == (179, -179)
+  expect sides([-178, -180, 180, 177]) == (177, -178)
+  expect sides([180, -179]) == (180, -179)
+  expect sides([179, -180]) == (179, -180)
+  expect sides([-180, 180]) == (180, -180)
+  expect sides([90, 170, -90]) == (90, -90)
+}
+
+test "a split feature isn't stretched around the globe, even in a wide map" {
+  expect sides([179, 180, -180, -179, -1, 1]) == (-1, -179)
+  expect sides([-180, 0, 180]) == (0, -180)
+}
+
+test "a box doesn't cut through a span" {
+  (west, east) =
+    (Span { west: -180 * degree, east: -10 * degree }, Span { west: 0, east: 180 * degree })
+  expect sides([-180, -10, 0, 180], [east, west]) == (0, -10)
+  expect sides([-180, 0, 180], [east, Span { ..west, east: 0 }]) == (-180, 180)
+}
+
+test "no point is swapped or outside its own extent" (points: List<Point>) {
+  extent = Footprint { points }.extent()
+  expect (extent is none) == points.is_empty()
+  for point in points {
+    expect judge(point.longitude, point.latitude, extent) is none
+  }
+}
+
+// Longitudes are multiples of 30 degrees, so that gaps often tie, or make up just half the globe.
+type Step = Int where -6 <= it <= 6
+
+// Tries every pair of longitudes as the west and east edges.
+fn slow_sides(longitudes: [Int], edges: [(Int, Int)]) -> (Int, Int)? {
+  (least, greatest) = (try longitudes.min(), try longitudes.max())
+  var best = (least, greatest), best_width = 361
+  for east in longitudes.sorted() {
+    for west in longitudes.filter(longitude => longitude > east) {
+      holds_all = longitudes.all(longitude => longitude <= east or longitude >= west)
+        and edges.all(((a, b)) => max(a, b) <= east or min(a, b) >= west)
+      if holds_all and 360 - (west - east) < best_width {
+        (best, best_width) = ((west, east), 360 - (west - east))
+      }
+    }
+  }
+
+  crosses = (greatest - least > 180 and best_width <= 180) or (least, greatest) == (-180, 180)
+  if crosses { best } else { (least, greatest) }
+}
+
+test "the box is the one that a slow search finds" (lone: List<Step>, joined: List<(Step, Step)>) {
+  edges = joined.map(((a, b)) => (30 * a, 30 * b))
+  longitudes = lone.map(step => 30 * step) + edges.map(edge => edge.0) + edges.map(edge => edge.1)
+  spans = edges.map(((a, b)) => Span { west: min(a, b) * degree, east: max(a, b) * degree })
+  expect sides(longitudes, spans) == slow_sides(longitudes, edges)
+}
