@@ -4,6 +4,7 @@ part proofs/coordinates
 import ./anatomy { Part, is_position, items_of, numbers_of, part_of, parts_of_shape, rings_of }
 import ./antimeridian { is_stretched, stretched_edge }
 import ./bounds { Bounds }
+import ./extent { Footprint }
 import ./globe { Point, point_at, read_angle }
 import ./marks {
   closure_marks, direction_marks, edge_marks, fault_of, marks_due, marks_in, part_marks,
@@ -37,10 +38,9 @@ const min_ring_positions = 4
 // so that one mistake doesn't lead to false reports about the shape.
 pub data Vertex { position: Position, fault: Fault?, point: Point? }
 
-// `points` leaves out the positions that are swapped or out of range.
-pub data Checked { problems: List<Problem>, points: List<Point> }
+pub data Checked { problems: List<Problem>, footprint: Footprint }
 
-type Checker { park: Bounds?, problems: List<Problem> = [], points: List<Point> = [] }
+type Checker { park: Bounds?, problems: List<Problem> = [], footprint: Footprint = Footprint {} }
 
 pub fn check(coordinates: Value, shape: Shape, park: Bounds?) -> Checked {
   claim marks_in(result.problems) == marks_due(parts_of_shape(coordinates, shape), park)
@@ -48,7 +48,7 @@ pub fn check(coordinates: Value, shape: Shape, park: Bounds?) -> Checked {
 
   var checker = Checker { park }
   checker.check_shape(coordinates, shape)
-  Checked { problems: checker.problems, points: checker.points }
+  Checked { problems: checker.problems, footprint: checker.footprint }
 }
 
 // What the check makes of one position, for a repair to go by. It's none if that's malformed.
@@ -212,9 +212,12 @@ fn Checker.check_edges(edit self, vertices: [Vertex?], items: ProofOnly<[Value]>
     invariant tracks_structure(old @problems, @problems, true)
 
     (some(start), some(end)) = (vertices[i - 1], vertices[i]) else continue
-    if start.point is some(a) and end.point is some(b) and is_stretched(a, b) {
+    (some(a), some(b)) = (start.point, end.point) else continue
+    if is_stretched(a, b) {
       @problems.push(stretched_edge(start.position, end.position))
       is_sound = false
+    } else {
+      @footprint.add_edge(a, b)
     }
   }
 
@@ -269,7 +272,7 @@ fn Checker.read_vertex(edit self, value: Value) -> Vertex? {
   (first, second) = (read_angle(position.numbers[0]), read_angle(position.numbers[1]))
   fault = judge(first, second, @park)
   point = if fault?.kind == :swapped { none } else { point_at(first, second) }
-  if point is some(placed) { @points.push(placed) }
+  if point is some(placed) { @footprint.points.push(placed) }
   Vertex { position, fault, point }
 }
 

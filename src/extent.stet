@@ -12,6 +12,22 @@ pub data Span { west: Angle, east: Angle } where west <= east
 // `spans` are the longitudes that its lines and rings pass over between those points.
 pub data Footprint { points: List<Point> = [], spans: List<Span> = [] }
 
+// An edge that overlaps the last span only widens it, so a line or a ring seldom needs more than
+// one.
+pub fn Footprint.add_edge(edit self, a: Point, b: Point) {
+  (west, east) = (min(a.longitude, b.longitude), max(a.longitude, b.longitude))
+  if edit @spans.last() is some(last) and west <= last.east and last.west <= east {
+    last = Span { west: min(last.west, west), east: max(last.east, east) }
+  } else {
+    @spans.push(Span { west, east })
+  }
+}
+
+pub fn Footprint.append(edit self, take other: Footprint) {
+  @points.append(other.points)
+  @spans.append(other.spans)
+}
+
 // Returns none if there are no points.
 pub fn Footprint.extent(self) -> Bounds? {
   plain = try plain_box(@points)

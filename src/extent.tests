@@ -1,4 +1,6 @@
+import ./helpers { geometry }
 import ./order { judge }
+import ./validate { validate }
 
 fn on_equator(longitudes: [Int]) -> List<Point> {
   longitudes.map(longitude => Point { longitude: longitude * degree, latitude: 0 })
@@ -74,4 +76,40 @@ test "the box is the one that a slow search finds" (lone: List<Step>, joined: Li
   longitudes = lone.map(step => 30 * step) + edges.map(edge => edge.0) + edges.map(edge => edge.1)
   spans = edges.map(((a, b)) => Span { west: min(a, b) * degree, east: max(a, b) * degree })
   expect sides(longitudes, spans) == slow_sides(longitudes, edges)
+}
+
+fn extent_of(title: Str, coordinates: Str) -> Text? {
+  validate(geometry(title, coordinates)).footprint.extent()?.text()
+}
+
+test "a split feature's extent crosses the antimeridian, however wide its parts are" {
+  expect extent_of("MultiLineString", "[[[170, 45], [180, 45]], [[-180, 45], [-170, 46]]]")
+    == "170,45,-170,46"
+  expect extent_of("MultiLineString", "[[[10, 0], [180, 0]], [[-180, 0], [-10, 0]]]")
+    == "10,0,-10,0"
+}
+
+test "an unsplit crossing counts only by its ends" {
+  expect extent_of("LineString", "[[179, 5], [-179, 6]]") == "179,5,-179,6"
+  expect extent_of("LineString", "[[179, 5], [180, 5], [-180, 5], [-179, 5]]") == "179,5,-179,5"
+}
+
+test "a line or a ring that really goes around the globe keeps its width" {
+  expect extent_of("LineString", "[[-170, 0], [0, 0], [170, 0]]") == "-170,0,170,0"
+  cap = "[[[-180, -90], [180, -90], [180, -80], [0, -80], [-180, -80], [-180, -90]]]"
+  expect extent_of("Polygon", cap) == "-180,-90,180,-80"
+}
+
+test "a map's lines give the box that a slow search finds" (lines: List<List<Step>>) {
+  var longitudes = List<Int>(), edges = List<(Int, Int)>()
+  for line in lines {
+    for i, step in line {
+      longitudes.push(30 * step)
+      if i > 0 and (step - line[i - 1]).abs() <= 6 { edges.push((30 * line[i - 1], 30 * step)) }
+    }
+  }
+
+  written = lines.map(line => "[{line.map(step => "[{30 * step}, 0]").join(", ")}]")
+  expect extent_of("MultiLineString", "[{written.join(", ")}]")
+    == slow_sides(longitudes, edges).map(((west, east)) => "{west},0,{east},0")
 }

@@ -3,7 +3,7 @@ import ./anatomy { is_a, items_of, member_of, parts_in, parts_in_all, parts_of_s
 import ./bbox { bbox_problem }
 import ./bounds { Bounds }
 import ./coordinates { Shape }
-import ./globe { Point }
+import ./extent { Footprint }
 import ./marks { marks_due, marks_in }
 import ./problem { Kind, Problem, excerpt, wrong_value }
 import ./structure {
@@ -49,14 +49,19 @@ fn is_defined(name: Str) -> Bool { name is "type" | "id" | "bbox" or owner_of(na
 pub data Flawed { coordinates: read Value, shape: Shape, first_problem: Size }
 
 // `flawed` is in the order of the file.
-pub data Checked { problems: List<Problem>, feature_count: Int, flawed: List<Flawed> }
+pub data Checked {
+  problems: List<Problem>,
+  feature_count: Int,
+  flawed: List<Flawed>,
+  footprint: Footprint,
+}
 
 type Checker {
   park: Bounds?,
   problems: List<Problem> = [],
   feature_count: Int = 0,
   flawed: List<Flawed> = [],
-  points: List<Point> = [],  // all so far, so that each object's are the last when it's finished
+  footprint: Footprint = Footprint {},  // an object's points are the last when it's finished
 }
 
 pub fn check(root: Value, park: Bounds?) -> Checked {
@@ -72,6 +77,7 @@ pub fn check(root: Value, park: Bounds?) -> Checked {
     problems: checker.problems,
     feature_count: checker.feature_count,
     flawed: checker.flawed,
+    footprint: checker.footprint,
   }
 }
 
@@ -91,7 +97,7 @@ fn Checker.check_object(edit self, object: Value, slot: Slot) -> ObjectType? {
 
   object_type = try @read_type(object, slot)
   @check_names(members, object_type)
-  first_point = @points.size
+  first_point = @footprint.points.size
   match object_type {
     :feature_collection => @check_collection(object, "features", :feature)
     :geometry_collection => @check_collection(object, "geometries", :collected_geometry)
@@ -105,7 +111,8 @@ fn Checker.check_object(edit self, object: Value, slot: Slot) -> ObjectType? {
   }
 
   if object.get("bbox") is some(bbox) {
-    if bbox_problem(bbox, @points[first_point..]) is some(problem) { @problems.push(problem) }
+    points = @footprint.points[first_point..]
+    if bbox_problem(bbox, points) is some(problem) { @problems.push(problem) }
   }
 
   object_type
@@ -320,7 +327,7 @@ fn Checker.check_coordinates(edit self, geometry: Value, shape: Shape) {
   }
 
   @problems.append(checked.problems)
-  @points.append(checked.points)
+  @footprint.append(checked.footprint)
 }
 
 // Reports the member if it's missing.

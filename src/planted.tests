@@ -67,7 +67,13 @@ pub fn Plan.crowded(park: Park, knows_park: Bool) -> Plan {
 
 pub data Mistake { kind: Kind, feature: Text?, line: Int, column: Int, path: Text }
 
-pub data Planted { text: Text, bounds: Text?, mistakes: List<Mistake>, feature_count: Int }
+pub data Planted {
+  text: Text,
+  bounds: Text?,
+  mistakes: List<Mistake>,
+  feature_count: Int,
+  extent: Text?,
+}
 
 pub fn Plan.write(self) -> Planted {
   var writer = Writer { park: @park, knows_park: @knows_park, layout: @layout }
@@ -93,7 +99,13 @@ pub fn Plan.write(self) -> Planted {
   }
 
   bounds: Text? = if @knows_park { @park.edges } else { none }
-  Planted { text: writer.text, bounds, mistakes: writer.mistakes, feature_count }
+  Planted {
+    text: writer.text,
+    bounds,
+    mistakes: writer.mistakes,
+    feature_count,
+    extent: writer.extent(),
+  }
 }
 
 pub fn Mistake.is_error(self) -> Bool {
@@ -111,8 +123,8 @@ type Writer {
   column: Int = 1,
   label: Text? = none,
   mistakes: List<Mistake> = [],
-  placed: Int = 0,  // the positions so far that a bbox has to cover
-  strays: Int = 0,  // those of them that are outside the park
+  placed: List<(F64, F64)> = [],  // the positions so far that a bbox has to cover
+  strays: Int = 0,                // those of them that are outside the park
 }
 
 fn Writer.add(edit self, text: Str) {
@@ -152,10 +164,10 @@ fn Writer.object(edit self, title: Str, bbox: Bbox?, path: Str, members: fn(edit
     some(:upside_down) => @add("[100,81,101,80],")
   }
 
-  (index, placed, strays) = (@mistakes.size, @placed, @strays)
+  (index, placed, strays) = (@mistakes.size, @placed.size, @strays)
   members(edit self)
   @add(",{@layout.gap}\"type\":\"{title}\"}")
-  if (bbox is :whole_park and @strays > strays) or (bbox is :elsewhere and @placed > placed) {
+  if (bbox is :whole_park and @strays > strays) or (bbox is :elsewhere and @placed.size > placed) {
     @mistakes.insert(index, too_small)
   }
 }
@@ -247,19 +259,29 @@ fn Writer.ring(edit self, ring: Ring, is_hole: Bool, path: Str) {
 
 fn Writer.position(edit self, spot: Spot, before: Spot?, path: Str) {
   if @report_of(spot.slip) is some(kind) and before?.slip != spot.slip { @note(kind, path) }
-  if @is_placed(spot.slip) {
-    @placed += 1
-    if spot.slip is not :right { @strays += 1 }
-  }
-
   x = @park.longitudes[2 * Int(spot.lot) + Int(spot.corner is 1 | 2)]
   y = @park.south + Int(spot.corner >= 2)
-  @add(match spot.slip {
-    :right => "[{x}, {y}]"
-    :swapped => "[{y}, {x}]"
-    :astray => "[{x}, {y + 10}]"
-    :projected => "[{x}, {y + 4_649_776}]"
-  })
+  numbers: List<Text> = match spot.slip {
+    :right => [x, "{y}"]
+    :swapped => ["{y}", x]
+    :astray => [x, "{y + 10}"]
+    :projected => [x, "{y + 4_649_776}"]
+  }
+
+  @add("[{numbers.join(", ")}]")
+  if @is_placed(spot.slip) {
+    degrees = numbers.map(number => number.to_float() else panic("a park has only numbers"))
+    @placed.push((degrees[0], degrees[1]))
+    if spot.slip is not :right { @strays += 1 }
+  }
+}
+
+// Only Taveuni crosses the antimeridian, and there the negative longitudes are the eastern ones.
+fn Writer.extent(self) -> Text? {
+  eastward = @placed.map(place => place.0).sorted_by(x => (@park is :taveuni and x < 0.0, x))
+  northward = @placed.map(place => place.1)
+  edges = [try eastward.first(), try northward.min(), try eastward.last(), try northward.max()]
+  edges.map(edge => edge.to_fixed(7).without_trailing_zeros()).join(",")
 }
 
 fn Writer.report_of(self, slip: Slip) -> Kind? {

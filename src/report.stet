@@ -1,13 +1,14 @@
 // What the technician reads: a map's problems in the order of the file, and a summary.
 import printf
 import ./cursor { Cursor, place_after }
+import ./extent { Footprint }
 import ./problem { Problem, Severity }
 import ./syntax { Value }
 
 // A problem, and how a person can find it.
 pub data Finding { problem: Problem, line: Int, column: Int, path: Text }
 
-pub data Report { findings: List<Finding>, feature_count: Int }
+pub data Report { findings: List<Finding>, feature_count: Int, footprint: Footprint = Footprint {} }
 
 pub spec fn problems_in(findings: [Finding]) -> [Problem] {
   findings.map(finding => finding.problem)

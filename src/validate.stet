@@ -61,7 +61,7 @@ pub fn validate(file: [u8], park: Bounds? = none) -> Report {
   proof reordering_keeps_marks(problems_in(findings), found)
   proof marks_keep_promises(problems_in(findings), parts_in(root, false), park)
   prove has_structure_error(problems_in(findings)) == not is_sound(root, none)
-  Report { findings, feature_count: checked.feature_count }
+  Report { findings, feature_count: checked.feature_count, footprint: checked.footprint }
 }
 
 pub fn read_tree(bytes: [u8]) -> syntax.Value {

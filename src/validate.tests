@@ -83,6 +83,7 @@ fn expect_planted_report(plan: Plan) {
   expect found == map.mistakes
   expect report.feature_count == map.feature_count
   expect report.passes() == map.passes()
+  expect report.footprint.extent()?.text() == map.extent
 }
 
 test "in a map of any shape, each mistake has its feature, line, column and path" (plan: Plan) {
