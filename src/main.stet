@@ -1,5 +1,5 @@
-// parkcheck [--bounds W,S,E,N] [FILE]...
-// parkcheck [--bounds W,S,E,N] --repair COPY [FILE]
+// parkcheck [--bounds W,S,E,N] [--extent] [FILE]...
+// parkcheck [--bounds W,S,E,N] [--extent] --repair COPY [FILE]
 //
 // Reads each map, and prints its report. Only this module touches the outside world.
 must only panic explicitly
@@ -19,6 +19,7 @@ import ./validate { validate }
 data Options {
   files: List<cli.FileOrDash>,
   bounds: Text?,      // the park's west, south, east and north edges, in degrees
+  extent: Bool,       // print the box around each map's positions, in the form that --bounds takes
   repair: cli.File?,  // write a repaired copy of one map to this new file, and check the copy
 }
 
@@ -37,7 +38,7 @@ table Outcome | exit_code: u8 {
 }
 
 // Reads standard input if there's no file.
-fn check_file(file: cli.File?, park: Bounds?) -> Outcome {
+fn check_file(file: cli.File?, park: Bounds?, with_extent: Bool) -> Outcome {
   // The verdict is that of the report on the bytes that were read, and is given once it's printed.
   claim (result is :passed | :failed)
     == (io.Reader.read_all returned _ and io.with_stdout returned _)
@@ -54,10 +55,15 @@ fn check_file(file: cli.File?, park: Bounds?) -> Outcome {
   claim before io.reader_or_stdin(path) { path == file?.path() }
 
   bytes = read_map(file) else return :unreadable
-  print_report(validate(bytes, park), name_of(file))
+  print_report(validate(bytes, park), name_of(file), with_extent)
 }
 
-fn repair_file(files: [cli.FileOrDash], target: cli.File, park: Bounds?) -> Outcome {
+fn repair_file(
+  files: [cli.FileOrDash],
+  target: cli.File,
+  park: Bounds?,
+  with_extent: Bool,
+) -> Outcome {
   // One map is read and repaired, and the result is saved once, under the name that was given.
   claim before read_map(file) { files.size <= 1 and file == files.first()?.file() }
   claim before repair(bytes, bounds) {
@@ -72,7 +78,7 @@ fn repair_file(files: [cli.FileOrDash], target: cli.File, park: Bounds?) -> Outc
   // Once a copy is saved, the verdict is that of its check. Without one, the map never passes.
   claim if result is :passed { save_copy returned _ }
   claim after save_copy returned _ { print_report called }
-  claim before print_report(report, _, _) {
+  claim before print_report(report, _, _, _) {
     last validate(bytes, given) returned checked
       and identical(report, checked)
       and given == park
@@ -95,10 +101,12 @@ fn repair_file(files: [cli.FileOrDash], target: cli.File, park: Bounds?) -> Outc
 
   file = files.first()?.file()
   bytes = read_map(file) else return :unreadable
-  repaired = repair(bytes, park) else return print_report(validate(bytes, park), name_of(file))
+  repaired =
+    repair(bytes, park) else return print_report(validate(bytes, park), name_of(file), with_extent)
+
   report = validate(repaired.bytes, park)
   save_copy(target.path(), repaired.bytes) catch e { return save_failure(e) }
-  print_report(report, target.text(), preface: repaired.repairs.lines(name_of(file)))
+  print_report(report, target.text(), with_extent, preface: repaired.repairs.lines(name_of(file)))
 }
 
 // If this fails, it has left nothing at the path.
@@ -130,7 +138,7 @@ fn read_map(file: cli.File?) -> List<u8>? {
 
 fn name_of(file: cli.File?) -> Text { file?.text() else "<stdin>" }
 
-fn print_report(report: Report, name: Str, preface: [Text] = []) -> Outcome {
+fn print_report(report: Report, name: Str, with_extent: Bool, preface: [Text] = []) -> Outcome {
   claim if io.with_stdout returned _ {
     result == if report.passes() { :passed } else { :failed }
   } else {
@@ -139,7 +147,7 @@ fn print_report(report: Report, name: Str, preface: [Text] = []) -> Outcome {
 
   io.with_stdout(add => {
     for line in preface { add("{line}\n") }
-    report.each_line(name, line => add("{line}\n"))
+    report.each_line(name, line => add("{line}\n"), with_extent)
   }) catch e {
     Log.line("parkcheck: the report is incomplete: {e}")
     return :output_lost
@@ -194,14 +202,14 @@ fn main() -> u8 {
     last cli.read<Options> returned options and option == options.bounds
   }
 
-  claim before check_file(_, park) { last read_park returned given and given == park }
+  claim before check_file(_, park, _) { last read_park returned given and given == park }
 
   // With --repair, its arguments reach the repair, which decides the exit code.
   claim after cli.read<Options> returned options {
     read_park failed _ or options.repair is none or repair_file called
   }
 
-  claim before repair_file(files, target, park) {
+  claim before repair_file(files, target, park, _) {
     last cli.read<Options> returned options
       and files == options.files
       and target == options.repair
@@ -218,8 +226,11 @@ fn main() -> u8 {
 
   options = cli.read<Options>("parkcheck") catch e { return cli.report(e) }
   park = read_park(options.bounds) catch e { return cli.report(e) }
-  if options.repair is some(target) { return repair_file(options.files, target, park).exit_code }
-  if options.files.is_empty() { return check_file(none, park).exit_code }
+  if options.repair is some(target) {
+    return repair_file(options.files, target, park, options.extent).exit_code
+  }
+
+  if options.files.is_empty() { return check_file(none, park, options.extent).exit_code }
   var exit_code: u8 = 0
   for i, file in options.files {
     invariant every done in options.files[..i] { check_file(file: done.file()) called }
@@ -227,7 +238,7 @@ fn main() -> u8 {
     // The code so far is always some file's.
     invariant i == 0 or any check_file returned outcome { outcome.exit_code == exit_code }
 
-    exit_code = max(exit_code, check_file(file.file(), park).exit_code)
+    exit_code = max(exit_code, check_file(file.file(), park, options.extent).exit_code)
   }
 
   exit_code

@@ -54,9 +54,14 @@ fn Report.count(self, severity: Severity) -> Int {
 }
 
 // Names in the map are other people's text, so they're made safe for a terminal.
-pub fn Report.each_line<E>(self, file_name: Str, show: fn(Str) fails E) {
+pub fn Report.each_line<E>(self, file_name: Str, show: fn(Str) fails E, with_extent: Bool = false) {
   for finding in @findings {
     finding.each_line(file_name, finding.problem.kind.severity.name, show)
+  }
+
+  if with_extent {
+    extent = @footprint.extent()?.text() else "none"
+    show(printf.replace_control_chars("{file_name}: extent: {extent}"))
   }
 
   show(printf.replace_control_chars("{file_name}: {@summary()}"))
