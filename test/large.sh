@@ -47,3 +47,14 @@ awk 'BEGIN {
 "$PROGRAM" --repair holes.new holes > out
 grep -qxF 'holes: repaired: 400,001 positions swapped back, 100,001 rings closed, 100,001 rings reversed' out
 grep -qxF 'holes.new: passed: 0 features, 0 errors, 0 warnings' out
+
+# A million benches on both sides of the antimeridian, in no order. None is outside their extent.
+awk 'BEGIN {
+  printf "{\"type\":\"MultiPoint\",\"coordinates\":[[180,-17]"
+  for (i = 0; i < 1000000; i++) printf ",[%s179.%06d,-16]", (i % 2 ? "-" : ""), i * 7919 % 1000000
+  printf "]}"
+}' > benches
+"$PROGRAM" --extent benches > out
+grep -qxF 'benches: extent: 179,-17,-179.000001,-16' out
+"$PROGRAM" --bounds 179,-17,-179.000001,-16 benches > out
+grep -qxF 'benches: passed: 0 features, 0 errors, 0 warnings' out
