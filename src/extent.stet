@@ -1,6 +1,7 @@
 // Finds the box around a map, for --extent.
 import ./bounds { Bounds }
 import ./globe { Angle, Point, degree }
+import ./order { judge }
 
 const half_globe = 180 * degree
 const whole_globe = 360 * degree
@@ -28,14 +29,65 @@ pub fn Footprint.append(edit self, take other: Footprint) {
   @spans.append(other.spans)
 }
 
-// Returns none if there are no points.
+spec fn covers(box: Bounds, span: Span) -> Bool {
+  if box.west > box.east {
+    span.east <= box.east or box.west <= span.west
+  } else {
+    box.west <= span.west and span.east <= box.east
+  }
+}
+
+spec fn Footprint.fits_in(self, box: Bounds) -> Bool {
+  @points.all(point => box.contains(point)) and @spans.all(span => covers(box, span))
+}
+
+spec fn Footprint.reaches(self, longitude: Int) -> Bool {
+  @points.any(point => point.longitude == longitude)
+}
+
+spec fn Footprint.is_split(self) -> Bool { @reaches(-180 * degree) and @reaches(180 * degree) }
+
 pub fn Footprint.extent(self) -> Bounds? {
+  claim (result is none) == @points.is_empty()
+
+  // Rule 10. With the extent as the park, no point is swapped or outside it.
+  claim every point in @points { judge(point.longitude, point.latitude, result) is none }
+
+  // There's no margin.
+  claim if result is some(box) {
+    @points.any(point => point.latitude == box.south)
+      and @points.any(point => point.latitude == box.north)
+      and (@reaches(box.west) or @spans.any(span => span.west == box.west))
+      and (@reaches(box.east) or @spans.any(span => span.east == box.east))
+  }
+
+  // Rule 4. A map that fits in half the globe, or is split, gets the narrowest box that it fits in.
+  claim every other: Bounds {
+    if result is some(box) and @fits_in(other) and (other.width() <= 180 * degree or @is_split()) {
+      box.width() <= other.width()
+    }
+  }
+
+  // No other box crosses the antimeridian, and none that does cuts through a span.
+  claim if result is some(box) and box.west > box.east {
+    @fits_in(box) and (box.width() <= 180 * degree or @is_split())
+  }
+
   plain = try plain_box(@points)
   if plain.width() <= half_globe { return plain }
 
   // The plain box would stretch a park at the antimeridian, or a feature that's split there, around
   // the globe. Any other wide map keeps it.
   dots = @points.map(point => Span { west: point.longitude, east: point.longitude })
+  prove every other: Bounds {
+    if @fits_in(other)
+        and (other.width() <= half_globe or @is_split())
+        and other.width() < plain.width() {
+      is_gap(left_out_by(other), dots + @spans)
+        and left_out_by(other).width() == whole_globe - other.width()
+    }
+  }
+
   gap = widest_gap(dots + @spans) else return plain
   crossing = Bounds { ..plain, west: gap.east, east: gap.west }
   if crossing.width() <= half_globe or plain.width() == whole_globe { crossing } else { plain }
@@ -43,6 +95,17 @@ pub fn Footprint.extent(self) -> Bounds? {
 
 // From the least longitude and latitude to the greatest.
 fn plain_box(points: [Point]) -> Bounds? {
+  claim (result is none) == points.is_empty()
+  claim if result is some(box) {
+    points.all(
+      point => box.west <= point.longitude <= box.east and box.south <= point.latitude <= box.north
+    )
+      and points.any(point => point.longitude == box.west)
+      and points.any(point => point.latitude == box.south)
+      and points.any(point => point.longitude == box.east)
+      and points.any(point => point.latitude == box.north)
+  }
+
   Bounds {
     west: try points.min_by(point => point.longitude)?.longitude,
     south: try points.min_by(point => point.latitude)?.latitude,
@@ -51,12 +114,50 @@ fn plain_box(points: [Point]) -> Bounds? {
   }
 }
 
+spec fn is_gap(gap: Span, spans: [Span]) -> Bool {
+  gap.west < gap.east
+    and spans.all(span => span.east <= gap.west or gap.east <= span.west)
+    and spans.any(span => span.east <= gap.west)
+    and spans.any(span => gap.east <= span.west)
+}
+
+// The longitudes outside a box that crosses or touches the antimeridian.
+spec fn left_out_by(box: Bounds) -> Span {
+  if box.west > box.east { return Span { west: box.east, east: box.west } }
+  if box.east == half_globe { return Span { west: -half_globe, east: box.west } }
+  Span { west: box.east, east: half_globe }
+}
+
 // The widest stretch that's between two spans and in none. Of two as wide, it's the western one.
 fn widest_gap(take spans: List<Span>) -> Span? {
+  claim if result is some(gap) {
+    is_gap(gap, old spans)
+      and (old spans).any(span => span.east == gap.west)
+      and (old spans).any(span => span.west == gap.east)
+  }
+
+  claim every other: Span {
+    if is_gap(other, old spans) { result is some(gap) and gap.width() >= other.width() }
+  }
+
   spans.sort_by_int(span => span.west)
-  var reach = try spans.first()?.west
+  var reach = try spans.first()?.east
   var widest: Span? = none
-  for span in spans {
+  for i, span in spans {
+    invariant spans[..i].all(each => each.east <= reach)
+      and spans[..max(i, 1)].any(each => each.east == reach)
+    invariant if widest is some(gap) {
+      is_gap(gap, spans)
+        and spans.any(each => each.east == gap.west)
+        and spans.any(each => each.west == gap.east)
+    }
+
+    invariant every other: Span {
+      if is_gap(other, spans) and spans[..i].any(each => other.east <= each.west) {
+        widest is some(gap) and gap.width() >= other.width()
+      }
+    }
+
     if span.west - reach > (widest?.width() else 0) {
       widest = Span { west: reach, east: span.west }
     }
