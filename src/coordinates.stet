@@ -8,7 +8,7 @@ import ./extent { Footprint }
 import ./globe { Point, point_at, read_angle }
 import ./marks {
   closure_marks, direction_marks, edge_marks, fault_of, marks_due, marks_in, part_marks,
-  place_marks, point_of,
+  place_marks, point_of, points_due, points_of,
 }
 import ./order { Fault, judge }
 import ./position { Position }
@@ -45,6 +45,7 @@ type Checker { park: Bounds?, problems: List<Problem> = [], footprint: Footprint
 pub fn check(coordinates: Value, shape: Shape, park: Bounds?) -> Checked {
   claim marks_in(result.problems) == marks_due(parts_of_shape(coordinates, shape), park)
   claim has_structure_error(result.problems) == not has_shape(coordinates, shape)
+  claim result.footprint.points == points_due(parts_of_shape(coordinates, shape), park)
 
   var checker = Checker { park }
   checker.check_shape(coordinates, shape)
@@ -79,6 +80,8 @@ fn Checker.check_shape(edit self, coordinates: Value, shape: Shape) {
   claim marks_in(@problems)
     == marks_in(old @problems) + marks_due(parts_of_shape(coordinates, shape), @park)
   claim tracks_structure(old @problems, @problems, has_shape(coordinates, shape))
+  claim @footprint.points
+    == old @footprint.points + points_due(parts_of_shape(coordinates, shape), @park)
 
   parts = @read_array(coordinates, `"coordinates"`) else return
   if parts.is_empty() { return }  // Section 3.1 allows this, as a geometry with no place.
@@ -99,6 +102,8 @@ fn Checker.check_shape(edit self, coordinates: Value, shape: Shape) {
       invariant marks_in(@problems)
         == marks_in(old @problems) + marks_due(parts[..i].map(each => part_of(each, :line)), @park)
       invariant tracks_structure(old @problems, @problems, parts[..i].all(each => is_line(each)))
+      invariant @footprint.points
+        == old @footprint.points + points_due(parts[..i].map(each => part_of(each, :line)), @park)
 
       @check_line(line)
     }
@@ -107,6 +112,8 @@ fn Checker.check_shape(edit self, coordinates: Value, shape: Shape) {
       invariant marks_in(@problems)
         == marks_in(old @problems) + marks_due(parts[..i].flat_map(each => rings_of(each)), @park)
       invariant tracks_structure(old @problems, @problems, parts[..i].all(each => is_polygon(each)))
+      invariant @footprint.points
+        == old @footprint.points + points_due(parts[..i].flat_map(each => rings_of(each)), @park)
 
       @check_polygon(polygon)
     }
@@ -127,6 +134,7 @@ fn uniform_depth(value: Value) -> Int? {
 fn Checker.check_line(edit self, line: Value) {
   claim marks_in(@problems) == marks_in(old @problems) + part_marks(part_of(line, :line), @park)
   claim tracks_structure(old @problems, @problems, is_line(line))
+  claim @footprint.points == old @footprint.points + points_of(items_of(line), @park)
 
   items = @read_array(line, "a line") else return
   @check_length(line, "a line", items.size, min_line_positions)
@@ -136,12 +144,15 @@ fn Checker.check_line(edit self, line: Value) {
 fn Checker.check_polygon(edit self, polygon: Value) {
   claim marks_in(@problems) == marks_in(old @problems) + marks_due(rings_of(polygon), @park)
   claim tracks_structure(old @problems, @problems, is_polygon(polygon))
+  claim @footprint.points == old @footprint.points + points_due(rings_of(polygon), @park)
 
   rings = @read_array(polygon, "a polygon") else return
   for index, ring in rings {
     invariant marks_in(@problems)
       == marks_in(old @problems) + marks_due(rings_of(polygon)[..index], @park)
     invariant tracks_structure(old @problems, @problems, rings[..index].all(each => is_ring(each)))
+    invariant @footprint.points
+      == old @footprint.points + points_due(rings_of(polygon)[..index], @park)
 
     @check_ring(ring, if index == 0 { :outer } else { :hole })
   }
@@ -151,6 +162,7 @@ fn Checker.check_ring(edit self, ring: Value, role: Role) {
   claim marks_in(@problems)
     == marks_in(old @problems) + part_marks(part_of(ring, :ring(role)), @park)
   claim tracks_structure(old @problems, @problems, is_ring(ring))
+  claim @footprint.points == old @footprint.points + points_of(items_of(ring), @park)
 
   items = @read_array(ring, "a ring") else return
   @check_length(ring, "a ring", items.size, min_ring_positions)
@@ -236,6 +248,7 @@ fn Checker.check_positions(edit self, items: [Value]) -> List<Vertex?> {
   claim are_read(result, items, @park)
   claim marks_in(@problems) == marks_in(old @problems) + place_marks(items, @park)
   claim tracks_structure(old @problems, @problems, are_positions(items))
+  claim @footprint.points == old @footprint.points + points_of(items, @park)
 
   var vertices = List<Vertex?>()
   vertices.reserve(items.size)
@@ -243,6 +256,7 @@ fn Checker.check_positions(edit self, items: [Value]) -> List<Vertex?> {
     invariant are_read(vertices, items[..i], @park)
       and marks_in(@problems) == marks_in(old @problems)
     invariant tracks_structure(old @problems, @problems, are_positions(items[..i]))
+    invariant @footprint.points == old @footprint.points + points_of(items[..i], @park)
 
     vertices.push(@read_vertex(item))
   }
@@ -267,6 +281,7 @@ fn Checker.read_vertex(edit self, value: Value) -> Vertex? {
   claim is_read(result, value, @park)
   claim marks_in(@problems) == marks_in(old @problems)
   claim tracks_structure(old @problems, @problems, is_position(value))
+  claim @footprint.points == old @footprint.points + points_of([value], @park)
 
   position = try @read_position(value)
   (first, second) = (read_angle(position.numbers[0]), read_angle(position.numbers[1]))

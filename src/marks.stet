@@ -58,6 +58,15 @@ pub spec fn point_of(value: Value, park: Bounds?) -> Point? {
   point_at(angle_at(value, 0), angle_at(value, 1))
 }
 
+pub spec fn points_of(positions: [Value], park: Bounds?) -> [Point] {
+  positions.filter_map(position => point_of(position, park))
+}
+
+// The points that count toward a map's extent.
+pub spec fn points_due(parts: [Part], park: Bounds?) -> [Point] {
+  parts.flat_map(part => points_of(part.positions, park))
+}
+
 // Neighbors with the same fault are marked once, at the first.
 pub spec fn place_marks(positions: [Value], park: Bounds?) -> [Mark] {
   last = positions.last() else return []

@@ -4,7 +4,7 @@ import ./bbox { bbox_problem }
 import ./bounds { Bounds }
 import ./coordinates { Shape }
 import ./extent { Footprint }
-import ./marks { marks_due, marks_in }
+import ./marks { marks_due, marks_in, points_due }
 import ./problem { Kind, Problem, excerpt, wrong_value }
 import ./structure {
   are_sound, family_of, has_id_and_properties, has_right_names, has_right_type, has_shape,
@@ -67,6 +67,7 @@ type Checker {
 pub fn check(root: Value, park: Bounds?) -> Checked {
   claim marks_in(result.problems) == marks_due(parts_in(root, false), park)
   claim has_structure_error(result.problems) == not is_sound(root, none)
+  claim result.footprint.points == points_due(parts_in(root, false), park)
 
   var checker = Checker { park }
   if is_feature(checker.check_object(root, :top), :top) {
@@ -88,6 +89,8 @@ fn Checker.check_object(edit self, object: Value, slot: Slot) -> ObjectType? {
   claim marks_in(@problems)
     == marks_in(old @problems) + marks_due(parts_in(object, slot is :feature), @park)
   claim tracks_structure(old @problems, @problems, is_sound(object, slot.family))
+  claim @footprint.points
+    == old @footprint.points + points_due(parts_in(object, slot is :feature), @park)
   claim @problems.size >= old @problems.size
 
   :object(members) = object.content else {
@@ -215,6 +218,14 @@ fn Checker.check_collection(edit self, object: Value, name: Str, slot: Slot) {
       and are_sound(items, slot.family),
   )
 
+  claim @footprint.points
+    == old @footprint.points
+      + if member_of(object, name) is some(list) {
+        points_due(parts_in_all(items_of(list), slot is :feature), @park)
+      } else {
+        []
+      }
+
   list = @required(object, name) else return
   :array(items) =
     list.content else return @problems.push(wrong_value(list, "\"{name}\"", "an array"))
@@ -223,6 +234,8 @@ fn Checker.check_collection(edit self, object: Value, name: Str, slot: Slot) {
     invariant marks_in(@problems)
       == marks_in(old @problems) + marks_due(parts_in_all(items[..index], slot is :feature), @park)
     invariant tracks_structure(old @problems, @problems, are_sound(items[..index], slot.family))
+    invariant @footprint.points
+      == old @footprint.points + points_due(parts_in_all(items[..index], slot is :feature), @park)
 
     (features_before, first_problem) = (@feature_count, @problems.size)
     if is_feature(@check_object(item, slot), slot) {
@@ -288,6 +301,14 @@ fn Checker.check_feature(edit self, feature: Value) {
       and (geometry.content is :null or is_sound(geometry, :geometry)),
   )
 
+  claim @footprint.points
+    == old @footprint.points
+      + if member_of(feature, "geometry") is some(geometry) {
+        points_due(parts_in(geometry, false), @park)
+      } else {
+        []
+      }
+
   if feature.get("id") is some(id) and id.content is not :string(_) | :number(_) {
     @problems.push(wrong_value(id, `"id"`, "a string or a number"))
   }
@@ -319,6 +340,14 @@ fn Checker.check_coordinates(edit self, geometry: Value, shape: Shape) {
     @problems,
     member_of(geometry, "coordinates") is some(value) and has_shape(value, shape),
   )
+
+  claim @footprint.points
+    == old @footprint.points
+      + if member_of(geometry, "coordinates") is some(value) {
+        points_due(parts_of_shape(value, shape), @park)
+      } else {
+        []
+      }
 
   value = @required(geometry, "coordinates") else return
   checked = coordinates.check(value, shape, @park)

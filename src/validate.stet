@@ -1,7 +1,7 @@
 // Takes a file's bytes to its report. Nothing from here down uses a port.
 import ./anatomy { parts_in }
 import ./bounds { Bounds }
-import ./marks { marks_due, marks_in, reordering_keeps_marks }
+import ./marks { marks_due, marks_in, points_due, reordering_keeps_marks }
 import ./objects
 import ./problem { Problem }
 import ./promises {
@@ -37,7 +37,12 @@ pub fn validate(file: [u8], park: Bounds? = none) -> Report {
       == (is_sound(root, none) and not parts_in(root, false).any(part => is_faulty(part, park)))
   }
 
-  claim if read_tree(text) fails _ { not result.passes() }
+  // The extent is that of each position that isn't malformed, swapped or out of range.
+  claim if read_tree(text) returns root {
+    result.footprint.points == points_due(parts_in(root, false), park)
+  }
+
+  claim if read_tree(text) fails _ { not result.passes() and result.footprint.points.is_empty() }
   claim every finding in result.findings { finding.is_located_in(text) }
 
   var problems = List<Problem>()

@@ -36,11 +36,12 @@ spec fn has_depth(value: Value, depth: Int) -> Bool {
   items_of(value).size > 0 and every item in items_of(value) { has_depth(item, depth - 1) }
 }
 
-// Skipping coordinates that are nested wrongly hides no mark, since none is where a position goes.
+// Skipping coordinates that are nested wrongly hides no mark or point, since they have no position.
 proof fn misnested_shape_is_unmarked(coordinates: Value, shape: Shape, depth: Int, park: Bounds?) {
   require has_depth(coordinates, depth), depth != shape.depth
 
   claim marks_due(parts_of_shape(coordinates, shape), park).size == 0
+  claim points_due(parts_of_shape(coordinates, shape), park).size == 0
 
   parts = parts_of_shape(coordinates, shape)
   if shape is :polygons { polygons_have_depth(items_of(coordinates), depth - 1) }
