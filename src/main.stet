@@ -53,6 +53,7 @@ fn check_file(file: cli.File?, park: Bounds?, with_extent: Bool) -> Outcome {
 
   claim io.reader_or_stdin called
   claim before io.reader_or_stdin(path) { path == file?.path() }
+  claim before print_report(_, _, asked, _) { asked == with_extent }
 
   bytes = read_map(file) else return :unreadable
   print_report(validate(bytes, park), name_of(file), with_extent)
@@ -86,6 +87,7 @@ fn repair_file(
   }
 
   claim every print_report returned outcome { outcome == result }
+  claim before print_report(_, _, asked, _) { asked == with_extent }
 
   // Nothing is printed if the repair is refused, or the copy can't be saved.
   claim if result is :refused | :unreadable | :not_saved { print_report never called }
@@ -144,6 +146,8 @@ fn print_report(report: Report, name: Str, with_extent: Bool, preface: [Text] = 
   } else {
     result is :output_lost
   }
+
+  claim before Report.each_line(_, _, _, asked) { asked == with_extent }
 
   io.with_stdout(add => {
     for line in preface { add("{line}\n") }
@@ -219,6 +223,15 @@ fn main() -> u8 {
 
   claim repair_file.calls.size <= 1
   claim every repair_file returned outcome { outcome.exit_code == result }
+
+  // Each report is asked for its extent just when --extent is given.
+  claim before check_file(_, _, asked) {
+    last cli.read<Options> returned options and asked == options.extent
+  }
+
+  claim before repair_file(_, _, _, asked) {
+    last cli.read<Options> returned options and asked == options.extent
+  }
 
   // No file that's already there is ever changed, and only a repair makes a new one.
   claim never uses files except [files.read, io.save_new]
