@@ -146,6 +146,8 @@ fn widest_gap(take spans: List<Span>) -> Span? {
   for i, span in spans {
     invariant spans[..i].all(each => each.east <= reach)
       and spans[..max(i, 1)].any(each => each.east == reach)
+
+    // The spans are sorted, so no later one can reach back into a gap that's been found.
     invariant if widest is some(gap) {
       is_gap(gap, spans)
         and spans.any(each => each.east == gap.west)
