@@ -1,8 +1,8 @@
 # parkcheck
 
 Checks a park's GeoJSON maps (RFC 7946) before they're published, and reports each problem with its
-feature and its place in the file. It can also write a repaired copy of a map, but never changes a
-file that's already there.
+feature and its place in the file. It can also give a map's extent, or write a repaired copy, but
+never changes a file that's already there.
 
     stet build -o tmp/parkcheck
     tmp/parkcheck --bounds 179.8,-17,-179.8,-16.6 examples/park.geojson
@@ -28,6 +28,23 @@ where it makes the latitude impossible, so give it for a park between 90°W and 
 It exits with 0 if no map has an error, even with warnings, and 1 if one has. It exits with 2 for a
 wrong option or a file that can't be read, and 3 if the report couldn't be written. A closed pipe,
 as after `| head`, ends it with 141.
+
+## A map's extent
+
+    tmp/parkcheck --extent examples/park.geojson
+
+```
+…
+examples/park.geojson: extent: 179.91,-16.83,-179.96,-16.79
+examples/park.geojson: failed: 4 features, 2 errors, 1 warning
+```
+
+`--extent` adds one line before each map's summary: the box around its positions, with no margin, in
+the form that `--bounds` takes. Positions that are malformed, out of range or called swapped are left
+out. It's `none` if no position counts or the file isn't JSON. With `--repair`, it's the copy's.
+
+A park at the antimeridian, like this one, gets a box that crosses it, with west greater than east,
+and not one that goes around the globe. NOTES.md says just when.
 
 ## Repairing a map
 
@@ -118,6 +135,12 @@ exit code. They hold for every map and every park, in a run that doesn't crash.
 - **The exit code.** Without `--repair`, and unless the command line is refused, each file that's
   named is checked, against `--bounds` if it's given. The code is the worst of theirs, and is 0 only
   if each was read and passed, and printing didn't fail.
+- **The extent,** as four angles. It counts just the positions that aren't malformed, swapped or out
+  of range, and is `none` just when there are none. With it as the park, none of them is swapped or
+  outside. Each edge is at one of them, or at the end of a span, which is a stretch of longitudes
+  that a line or a ring passes over. If the positions and spans fit in half the globe, or there are
+  positions at both -180 and 180, no narrower box holds them. No other extent crosses the
+  antimeridian. The claims about exit codes and saving hold with `--extent` or without it.
 - **Repairs,** on the lists of a geometry's positions. Each of the three steps does just what
   NOTES.md says. A geometry whose swaps are in doubt is left alone. In any other, no position is lost
   and no number altered, each change is recorded, and nothing is left to repair, so doing it again
@@ -132,6 +155,8 @@ These are only tested:
 - Which error a malformed map gets and where, and the warnings other than `backward-ring`,
   `outside-park` and `unsplit-crossing`. That includes whether a bbox covers its object.
 - Each problem's feature, path and wording, the counts, and the text that's printed.
+- The rest of an extent: finding the spans, choosing between two boxes that are as narrow, that its
+  text reads back as the same bounds, and that `--extent` changes no other line.
 - The rest of a repair: finding each geometry's positions, the order of the steps, writing the copy's
   text, listing and counting the changes, and leaving no copy after a failure. So it's only tested
   that every other byte is kept, and that a copy that's read back needs no more repair.
@@ -143,3 +168,4 @@ The tests include generated maps of every type of geometry, with planted mistake
 lines, columns and paths are compared, maps with misplaced objects or damaged bytes or values, and
 thin rings whose direction is compared with exact arithmetic. Repaired copies and their listings are
 compared with a separate model's, byte for byte, and saving is tried on a failing disk and in a race.
+Extents are compared with a slow search of every pair of edges.
