@@ -111,8 +111,8 @@ numbers, or a problem at every position, can take 50 times its size. Repairing 1
 4 seconds and 900 MB, or 1.7 GB when it was all one ring.
 
 ## What's proved, and what's tested
-The proofs start from the tree that the JSON reader makes, and end at the list of problems and the
-exit code. They hold for every map and every park, in a run that doesn't crash.
+The proofs start once a map's JSON has been read, and stop before anything is turned into text. They
+hold for every map and every park, in a run that doesn't crash.
 
 - **The verdict.** A map passes just when it can be parsed, its structure is sound, every ring is
   closed, and no position is off the globe or looks swapped. So a backward ring or the antimeridian
@@ -127,27 +127,30 @@ exit code. They hold for every map and every park, in a run that doesn't crash.
 - **The antimeridian.** Each part of a split feature is judged by itself. A crossing is only reported
   between neighbors in one line or ring, and never in a part that keeps to one side. Bounds across
   the antimeridian hold their two sides, and none of the globe between them.
-- **Coverage.** All of that holds for every geometry, in any Feature or collection. The walk doesn't
-  enter an object of unknown type, a forbidden or foreign member, or the earlier of two repeated
-  members. Each of those but a foreign member fails the map.
+- **Coverage.** All of that holds for every geometry, in any Feature or collection. The check doesn't
+  look inside an object of unknown type, a forbidden or foreign member, or the earlier of two
+  repeated members. Each of those but a foreign member fails the map.
 - **The report.** Sorting loses no problem, and each one's line and column are those of the byte
   offset that it was given.
 - **The exit code.** Without `--repair`, and unless the command line is refused, each file that's
   named is checked, against `--bounds` if it's given. The code is the worst of theirs, and is 0 only
   if each was read and passed, and printing didn't fail.
-- **The extent,** as four angles. It counts just the positions that aren't malformed, swapped or out
-  of range, and is `none` just when there are none. With it as the park, none of them is swapped or
-  outside. Each edge is at one of them, or at the end of a span, which is a stretch of longitudes
-  that a line or a ring passes over. If the positions and spans fit in half the globe, or there are
-  positions at both -180 and 180, no narrower box holds them. No other extent crosses the
-  antimeridian. The claims about exit codes and saving hold with `--extent` or without it.
-- **Repairs,** on the lists of a geometry's positions. Each of the three steps does just what
-  NOTES.md says. A geometry whose swaps are in doubt is left alone. In any other, no position is lost
-  and no number altered, each change is recorded, and nothing is left to repair, so doing it again
-  changes nothing.
-- **Files.** The only write is one call of std's `save_new`, which replaces nothing, with `--repair`'s
-  name and the repair's bytes. The limits in package.stet also keep it to that name as it runs. A
-  repair exits with 0 only if the copy was saved and its bytes passed the check.
+- **The extent.** It counts just the positions that aren't malformed, swapped or out of range, and is
+  `none` just when there are none. With it as the park, none of them is swapped or outside. Its south
+  and north edges have no margin.
+- **The extent's width.** It has no margin either. A map that fits in half the globe, or has
+  positions at both -180 and 180, gets the narrowest box that holds it, and no other map's box
+  crosses the antimeridian. All of this relies on finding the longitudes that each line and ring
+  passes over, which is only tested. An edge that gets `unsplit-crossing` counts only by its ends, so
+  the box may leave out the rest of it, as with a mask of the world.
+- **Repairs.** Swapping back, closing and reversing each do just what NOTES.md says to the positions
+  that they're given. A geometry whose swaps are in doubt is left alone. In any other, no position is
+  lost, no number is altered, each change is recorded, and repairing those positions again would
+  change nothing.
+- **Files.** Only `--repair` writes a file: once, under the name COPY, with the repair's bytes. It
+  uses std's `save_new`, which refuses a name that's taken. (On some shared folders, that could still
+  replace a file that another program creates at the same moment.) A repair succeeds only if the copy
+  was saved and passed the check.
 
 These are only tested:
 - Reading JSON and its offsets, which is compared with another reader, and splitting `--bounds` at
@@ -155,11 +158,14 @@ These are only tested:
 - Which error a malformed map gets and where, and the warnings other than `backward-ring`,
   `outside-park` and `unsplit-crossing`. That includes whether a bbox covers its object.
 - Each problem's feature, path and wording, the counts, and the text that's printed.
-- The rest of an extent: finding the spans, choosing between two boxes that are as narrow, that its
-  text reads back as the same bounds, and that `--extent` changes no other line.
-- The rest of a repair: finding each geometry's positions, the order of the steps, writing the copy's
-  text, listing and counting the changes, and leaving no copy after a failure. So it's only tested
-  that every other byte is kept, and that a copy that's read back needs no more repair.
+- Which number each kind of failure exits with, including that a repair that's refused or can't be
+  saved doesn't exit with 0.
+- The rest of an extent: choosing between two boxes that are as narrow, that the printed line reads
+  back as the same bounds, and that `--extent` changes no other line.
+- The rest of a repair: finding each geometry's positions, which steps it gets and in what order,
+  writing the copy's text, listing and counting the changes, and leaving no copy after a failure. So
+  it's only tested that every other byte is kept, and that a copy that's read back needs no more
+  repair.
 - That no file crashes it. No index or arithmetic in this project's code can fail, apart from counts
   that would have to pass 2^63. But a few assumptions, such as that an offset is within the file,
   are checked at run time by a `panic`, and no proof covers the libraries, memory or the stack.
