@@ -1,10 +1,7 @@
 # Notes
 
 ## Open questions about the spec
-- **What's the extent of a map at the antimeridian?** From its least longitude to its greatest, the
-  box would go around the globe, which rule 4 forbids. So it crosses the antimeridian, with west
-  greater than east, as `--bounds` allows: `179.8,-17,-179.8,-16.6`. Does the portal take that form,
-  which is RFC 7946's? The rules for `--extent`, below, say just when it's used.
+None.
 
 ## Rules that must always hold
 1. A ring that doesn't end exactly where it starts is always an error, however small the gap.
