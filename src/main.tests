@@ -329,6 +329,53 @@ test "rings that seem to be in the wrong order keep their warnings" with scenari
   })
 }
 
+test "two swapped benches are left alone until the bounds hold both" with scenarios {
+  map = """
+    \{"type":"FeatureCollection","features":[
+    \{"type":"Feature","properties":\{"name":"Bench"},"geometry":\{"type":"Point","coordinates":[51.505,-0.11]}},
+    \{"type":"Feature","properties":\{"name":"North bench"},"geometry":\{"type":"Point","coordinates":[51.5101,-0.11]}},
+    \{"type":"Feature","properties":\{"name":"Lawn"},"geometry":\{"type":"Polygon","coordinates":[[[-0.115,51.502],[-0.11,51.502],[-0.11,51.504]]]}}
+    ]}
+
+    """
+  narrow = """
+    benches.geojson:4:124: repaired: feature 3 "Lawn": ring closed [unclosed-ring]
+        at features[2].geometry.coordinates[0][2]
+    benches.geojson: repaired: 0 positions swapped back, 1 ring closed, 0 rings reversed
+    fixed.geojson:2:90: error: feature 1 "Bench": [51.505, -0.11] looks swapped: it's in the park only when reversed, and longitude goes first [swapped]
+        at features[0].geometry.coordinates
+    fixed.geojson:3:96: warning: feature 2 "North bench": [51.5101, -0.11] is outside the park's bounds [outside-park]
+        at features[1].geometry.coordinates
+    fixed.geojson: failed: 3 features, 1 error, 1 warning
+
+    """
+  wide = """
+    benches.geojson:2:90: repaired: feature 1 "Bench": 1 position swapped back [swapped]
+        at features[0].geometry.coordinates
+    benches.geojson:3:96: repaired: feature 2 "North bench": 1 position swapped back [swapped]
+        at features[1].geometry.coordinates
+    benches.geojson:4:124: repaired: feature 3 "Lawn": ring closed [unclosed-ring]
+        at features[2].geometry.coordinates[0][2]
+    benches.geojson: repaired: 2 positions swapped back, 1 ring closed, 0 rings reversed
+    wider.geojson: passed: 3 features, 0 errors, 0 warnings
+
+    """
+  with_tool(() => {
+    write_file("benches.geojson", map)
+    result = run_command("--bounds -0.12,51.5,-0.1,51.51 --repair fixed.geojson benches.geojson")
+    expect result.exit_code == 1 and result.stdout == narrow
+    expect note_words(result.stderr) == ["widen"]
+    expect run_command("--bounds -0.13,51.49,-0.09,51.52 --repair wider.geojson benches.geojson")
+      == CommandResult { stdout: wide }
+  })
+}
+
+// For each line, the words in it that tell the notes on doubtful swaps apart.
+fn note_words(stderr: Str) -> List<Text> {
+  stderr.lines()
+    .map(line => ["widen", "crs", "overlap"].filter(word => line.contains(word)).join(" "))
+}
+
 test "rings that can't be closed are reported in the copy" with scenarios {
   map = """
     \{"type":"MultiPolygon","coordinates":[[[[10, 0], [10, 1],  [11.50, 1]]],[[[170,0],[170,10],[-170,10],[-170,0]]],[[[0,0],[1,1]]]]}
