@@ -55,6 +55,24 @@ test "each member of a GeometryCollection is judged by itself" {
   expect copy_of(map) == map.replace("47, -122", "-122, 47")
 }
 
+// In hundredths of a degree. London's bounds reach 15 east and west of its middle, and 10 north and
+// south.
+type Distance = Int where -16 <= it <= 16
+
+test "a map that's all latitude first is swapped back in full, or not at all" (
+  benches: List<(Distance, Distance)>,
+) {
+  var wrong = List<Text>(), right = List<Text>()
+  for (east, north) in benches {
+    (longitude, latitude) = ("{east - 5}e-2", "{5150 + north}e-2")
+    wrong.push(feature(geometry("Point", "[{latitude}, {longitude}]")))
+    right.push(feature(geometry("Point", "[{longitude}, {latitude}]")))
+  }
+
+  all_fit = benches.all(((east, north)) => east.abs() <= 15 and north.abs() <= 10)
+  expect copy_of(collection(wrong), london) == collection(if all_fit { right } else { wrong })
+}
+
 test "repairs are made just where the check looks, whatever else is wrong" {
   map = """
     \{"type": "FeatureCollection", "bbox": [1, 100, 1, 100], "features": [null,

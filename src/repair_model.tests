@@ -4,8 +4,19 @@ import random { Rng }
 import ./bounds { Bounds }
 import ./repair { repair }
 
-// The park overlaps its own mirror image, so that some positions fit it both ways round.
-const park = Bounds.from_numbers(["0", "5", "20", "30"])
+// Some positions fit the overlapping park both ways round.
+table Park    | west: Int | south: Int | east: Int | north: Int {
+  plain       | 0         | 21         | 20        | 30
+  overlapping | 0         | 5          | 20        | 30
+}
+
+fn Park.bounds(self) -> Bounds {
+  Bounds.from_numbers(["{@west}", "{@south}", "{@east}", "{@north}"])
+}
+
+fn Park.has_longitude(self, x: Int) -> Bool { @west <= x <= @east }
+
+fn Park.has_latitude(self, y: Int) -> Bool { @south <= y <= @north }
 
 data Number { value: Int, spelling: Text }
 
@@ -79,11 +90,17 @@ fn Spot.is_on_globe(self) -> Bool {
   @numbers.size >= 2 and @x().abs() <= 180 and @y().abs() <= 90
 }
 
-fn Spot.is_in_park(self) -> Bool { @numbers.size >= 2 and 0 <= @x() <= 20 and 5 <= @y() <= 30 }
+fn Spot.is_in(self, park: Park?) -> Bool {
+  @is_on_globe() and park is some(known) and known.has_longitude(@x()) and known.has_latitude(@y())
+}
 
-fn Spot.is_swapped(self, knows_park: Bool) -> Bool {
+fn Spot.is_swapped(self, park: Park?) -> Bool {
   (@exchanged().is_on_globe() and not @is_on_globe())
-    or (knows_park and @exchanged().is_in_park() and not @is_in_park())
+    or (@exchanged().is_in(park) and not @is_in(park))
+}
+
+fn Spot.is_outside(self, park: Park?) -> Bool {
+  park is not none and @is_on_globe() and not @is_in(park) and not @is_swapped(park)
 }
 
 fn crosses(a: Spot, b: Spot) -> Bool {
@@ -112,18 +129,34 @@ type Place = (Int, Int, Int)
 
 data Changes { swaps: List<Place> = [], closings: List<Place> = [], reversals: Int = 0 }
 
-fn Geometry.repair(edit self, knows_park: Bool) -> Changes {
+fn Geometry.spots(self) -> List<Spot> {
+  @groups.flat_map(rows => rows.flat_map(row => copy row.spots))
+}
+
+// What's known of the whole map, before any repair.
+data Context { park: Park?, has_stray: Bool }
+
+// A word from the note of each rule that puts this position's swap in doubt.
+fn Spot.doubts(self, context: Context) -> List<Text> {
+  var words = List<Text>()
+  if not @is_swapped(context.park) { return words }
+  if @is_on_globe() and context.has_stray { words.push("widen") }
+  words
+}
+
+fn Geometry.repair(edit self, context: Context) -> Changes {
   var changes = Changes {}
-  spots = @groups.flat_map(rows => rows.flat_map(row => copy row.spots))
-  swapped = spots.count(spot => spot.is_swapped(knows_park))
-  surely_right = spots.count(spot => spot.exchanged().is_swapped(knows_park))
+  spots = @spots()
+  if spots.any(spot => not spot.doubts(context).is_empty()) { return changes }
+  swapped = spots.count(spot => spot.is_swapped(context.park))
+  surely_right = spots.count(spot => spot.exchanged().is_swapped(context.park))
   if swapped > 0 and swapped + surely_right < spots.size { return changes }
 
   has_rings = @sort is :polygon | :polygons
   for g, edit rows in @groups {
     for r, edit row in rows {
       for i, edit spot in row.spots {
-        if spot.is_swapped(knows_park) {
+        if spot.is_swapped(context.park) {
           spot = spot.exchanged()
           changes.swaps.push((g, r, i))
         }
@@ -203,14 +236,25 @@ const opening = `{"type": "FeatureCollection", "features": [`
 
 test "the copy and its listing are the model's, and a second repair changes nothing" (
   seed: u64,
-  knows_park: Bool,
+  park: Park?,
 ) {
-  var rng = random.new(seed), before = Page { text: opening }, after = Page { text: opening }
+  var rng = random.new(seed)
+
+  // A large map nearly always has a position outside the park, so it takes small ones to see a weak
+  // swap repaired.
+  for size in [1, 1, 1, 2, 2, 2, 3, 5, 20] {
+    expect_model_repair(List.filled_by(size, _ => random_geometry(edit rng)), park)
+  }
+}
+
+fn expect_model_repair(geometries: [Geometry], park: Park?) {
+  spots = geometries.flat_map(geometry => geometry.spots())
+  context = Context { park, has_stray: spots.any(spot => spot.is_outside(park)) }
+  var before = Page { text: opening }, after = Page { text: opening }
   var swapped = 0, closed = 0, reversed = 0
-  for index in 0..20 {
-    original = random_geometry(edit rng)
+  for index, original in geometries {
     var mended = copy original
-    changes = mended.repair(knows_park)
+    changes = mended.repair(context)
     before.add_feature(index, original, changes)
     after.add_feature(index, mended, Changes {})
     swapped += changes.swaps.size
@@ -218,13 +262,13 @@ test "the copy and its listing are the model's, and a second repair changes noth
     reversed += changes.reversals
   }
 
-  bounds: Bounds? = if knows_park { park } else { none }
-  first = try repair(before.text + "]}", bounds)
+  bounds = park?.bounds()
+  first = repair(before.text + "]}", bounds) else panic("the map is JSON")
   expect first.bytes.utf8() == after.text + "]}"
   totals = "map: repaired: {swapped.with_noun("position")} swapped back, "
     + "{closed.with_noun("ring")} closed, {reversed.with_noun("ring")} reversed"
   expect first.repairs.lines("map") == before.listing + [totals]
 
-  second = try repair(first.bytes, bounds)
+  second = repair(first.bytes, bounds) else panic("the copy is JSON")
   expect second.bytes == first.bytes and second.repairs.lines("map").size == 1
 }
