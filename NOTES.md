@@ -21,6 +21,8 @@ None.
     the park.
 11. `--extent` only adds its line. Every other line, the exit code and any repaired copy stay the
     same.
+12. A repair never moves a position whose swap is in doubt, and a copy that still has one never
+    passes.
 
 ## Other rules
 - An edge that's meant to go the long way, as in a mask of the world from -180 to 180, still gets
@@ -53,6 +55,9 @@ None.
 - A geometry's swapped positions are swapped back only if each of its others is surely right, which
   means that it would be called swapped if reversed. Otherwise that geometry gets no repair at all.
   Each member of a GeometryCollection is judged by itself.
+- README.md has the rules that put swaps in doubt all through a map. Each gives its note just if it
+  covers one of the map's swaps, even one that would have been left anyway. The notes come in that
+  order, before the report.
 - Anything that stands where a position should, such as `null` or `[1]`, is neither swapped nor
   surely right. A line or a ring that isn't an array has no positions, and stops nothing.
 - A ring is left open if it has fewer than three positions, if one is malformed or out of range, or

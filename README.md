@@ -46,6 +46,10 @@ out. It's `none` if no position counts or the file isn't JSON. With `--repair`, 
 A park at the antimeridian, like this one, gets a box that crosses it, with west greater than east,
 and not one that goes around the globe. NOTES.md says just when.
 
+**Look at an extent on a map, and widen it, before you use it as `--bounds`.** If the map had swaps
+that went unnoticed, its extent is wrong, and would hide them or have a repair swap correct positions.
+And it has no margin, so next year's bench may be just outside it.
+
 ## Repairing a map
 
     tmp/parkcheck --repair tmp/fixed.geojson examples/park.geojson
@@ -60,14 +64,24 @@ tmp/fixed.geojson: passed: 4 features, 0 errors, 0 warnings
 ```
 
 `--repair COPY` takes one map, from a file or standard input, and works with `--bounds`. It swaps
-positions back, closes rings and reverses backward ones, except in the doubtful cases that NOTES.md
-lists. Nothing else is repaired, and every other byte is kept. It lists the swaps and closings,
+positions back, closes rings and reverses backward ones, except in the doubtful cases below and in
+NOTES.md. Nothing else is repaired, and every other byte is kept. It lists the swaps and closings,
 counts the reversals, and then prints the check of the copy, whose exit code it takes. The copy is
 kept even if it fails that check.
 
 There's no copy if the map isn't JSON (exit code 1), if there are several maps, the map can't be
 read, COPY is `-` or something is already there (2), or if it can't be written in full (3). A run
 that's killed as it saves may leave a hidden file beside COPY, but never a part under that name.
+
+### Where it won't guess
+A swap is *weak* if its latitude is possible, so that only the bounds speak for it. A geometry with a
+swap in doubt gets no repair of any kind, so the copy fails. Each rule that puts a swap in doubt
+gives one note on standard error, once the copy is saved.
+
+- **If the map gets any `outside-park` warning, its weak swaps are in doubt,** since what's outside
+  may be swapped too. Correct it, or widen the bounds. A gate that really is outside stops them just
+  the same. Other swaps are still made, so a park that straddles 90°E or 90°W can still be left half
+  swapped, unless the bounds hold all of it.
 
 ## What it checks
 

@@ -284,25 +284,31 @@ test "a trail in doubt is left alone, and the copy is kept though it fails" with
 
     """
   stdout = """
-    london.geojson:3:109: repaired: feature 2 "Avenue": 2 positions swapped back [swapped]
-        at features[1].geometry.coordinates[1]
-    london.geojson:4:94: repaired: feature 3 "Green": 7 positions swapped back [swapped]
-        at features[2].geometry.coordinates[0][0]
-    london.geojson:4:115: repaired: feature 3 "Green": ring closed [unclosed-ring]
-        at features[2].geometry.coordinates[0][2]
-    london.geojson: repaired: 9 positions swapped back, 1 ring closed, 0 rings reversed
+    london.geojson: repaired: 0 positions swapped back, 0 rings closed, 0 rings reversed
     out.geojson:2:98: error: feature 1 "Towpath": [51.5, -0.1] looks swapped: it's in the park only when reversed, and longitude goes first (2 positions in a row) [swapped]
         at features[0].geometry.coordinates[0]
     out.geojson:2:123: warning: feature 1 "Towpath": [51.7, -0.1] is outside the park's bounds [outside-park]
         at features[0].geometry.coordinates[2]
-    out.geojson: failed: 3 features, 1 error, 1 warning
+    out.geojson:3:109: error: feature 2 "Avenue": [51.51, -0.1, 12] looks swapped: it's in the park only when reversed, and longitude goes first [swapped]
+        at features[1].geometry.coordinates[1]
+    out.geojson:3:138: error: feature 2 "Avenue": [51.53, -0.10] looks swapped: it's in the park only when reversed, and longitude goes first [swapped]
+        at features[1].geometry.coordinates[3]
+    out.geojson:4:93: error: feature 3 "Green": a ring needs at least 4 positions, but this has 3 [too-few-positions]
+        at features[2].geometry.coordinates[0]
+    out.geojson:4:94: error: feature 3 "Green": [51.5, -0.1] looks swapped: it's in the park only when reversed, and longitude goes first (3 positions in a row) [swapped]
+        at features[2].geometry.coordinates[0][0]
+    out.geojson:4:115: error: feature 3 "Green": the ring isn't closed: it starts at [51.5, -0.1] but ends at [51.55, 0] [unclosed-ring]
+        at features[2].geometry.coordinates[0][2]
+    out.geojson:4:127: error: feature 3 "Green": [51.51, -0.02] looks swapped: it's in the park only when reversed, and longitude goes first (4 positions in a row) [swapped]
+        at features[2].geometry.coordinates[1][0]
+    out.geojson: failed: 3 features, 7 errors, 1 warning
 
     """
   with_tool(() => {
     write_file("london.geojson", map)
-    expect run_command("--bounds -0.2,51.4,0.1,51.6 --repair out.geojson london.geojson")
-      == CommandResult { exit_code: 1, stdout }
-    expect (read_file("out.geojson") else "").lines().get(1) == map.lines()[1]
+    result = run_command("--bounds -0.2,51.4,0.1,51.6 --repair out.geojson london.geojson")
+    expect result.exit_code == 1 and result.stdout == stdout
+    expect note_words(result.stderr) == ["widen"] and read_file("out.geojson") == map
   })
 }
 
@@ -374,6 +380,43 @@ test "two swapped benches are left alone until the bounds hold both" with scenar
 fn note_words(stderr: Str) -> List<Text> {
   stderr.lines()
     .map(line => ["widen", "crs", "overlap"].filter(word => line.contains(word)).join(" "))
+}
+
+test "a stray gate doesn't stop the swap of an impossible latitude" with scenarios {
+  map = """
+    \{"type":"FeatureCollection","crs":\{"type":"name","properties":\{"name":"urn:ogc:def:crs:OGC:1.3:CRS84"}},"features":[
+    \{"type":"Feature","properties":\{"name":"Bench"},"geometry":\{"type":"Point","coordinates":[47.605,-122.3]}},
+    \{"type":"Feature","properties":\{"name":"Gate"},"geometry":\{"type":"Point","coordinates":[-122.32,47.605]}}
+    ]}
+
+    """
+  stdout = """
+    seattle.geojson:2:90: repaired: feature 1 "Bench": 1 position swapped back [swapped]
+        at features[0].geometry.coordinates
+    seattle.geojson: repaired: 1 position swapped back, 0 rings closed, 0 rings reversed
+    fixed.geojson:1:29: warning: "crs" is obsolete, and coordinates are always WGS 84 longitude and latitude [obsolete-crs]
+        at crs
+    fixed.geojson:3:89: warning: feature 2 "Gate": [-122.32, 47.605] is outside the park's bounds [outside-park]
+        at features[1].geometry.coordinates
+    fixed.geojson: passed: 2 features, 0 errors, 2 warnings
+
+    """
+  with_tool(() => {
+    write_file("seattle.geojson", map)
+    expect run_command(
+      "--bounds -122.31,47.6,-122.295,47.612 --repair fixed.geojson seattle.geojson"
+    ) == CommandResult { stdout }
+  })
+}
+
+test "a doubt is only noted once a copy is saved" with scenarios {
+  with_tool(() => {
+    write_file("map", `{"type": "MultiPoint", "coordinates": [[51.5, 0], [53, 0]]}`)
+    unsaved = run_command("--bounds -1,51,1,52 --repair missing/new map")
+    expect unsaved.exit_code == 3 and not unsaved.stderr.contains("widen")
+    expect run_command("--bounds -1,51,1,52 map").stderr == ""
+    expect note_words(run_command("--bounds -1,51,1,52 --repair new map").stderr) == ["widen"]
+  })
 }
 
 test "rings that can't be closed are reported in the copy" with scenarios {

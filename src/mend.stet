@@ -5,11 +5,12 @@ import ./anatomy { items_of }
 import ./antimeridian { is_stretched }
 import ./bounds { Bounds }
 import ./coordinates { Shape, backward_area, vertex_of }
+import ./doubt { Doubt }
 import ./promises { looks_swapped }
 import ./remedies {
-  area_if_backward, is_called_unclosed, is_closing, is_due_closing, is_due_reversing,
-  is_due_swapping, is_exchanged, is_faithful, is_in_doubt, is_reversing, is_settled, is_swapping,
-  looks_right, points_of, role_at, seems_misordered,
+  area_if_backward, has_doubted_swap, is_called_unclosed, is_closing, is_doubted, is_due_closing,
+  is_due_reversing, is_due_swapping, is_exchanged, is_faithful, is_in_doubt, is_reversing,
+  is_settled, is_swapping, looks_right, points_of, role_at, seems_misordered,
 }
 import ./ring { Role, closure_problem }
 import ./syntax { Value }
@@ -45,12 +46,13 @@ fn chain_of(take positions: List<Value>) -> Chain {
   Chain { slots: positions.map(position => position.offset), positions }
 }
 
-pub fn mend(edit groups: List<Group>, shape: Shape, park: Bounds?) {
+// Takes the doubts about the whole map, and returns those that cover one of this geometry's swaps.
+pub fn mend(edit groups: List<Group>, shape: Shape, park: Bounds?, doubts: [Doubt]) -> List<Doubt> {
   spec are_rings = shape is :polygon | :polygons
 
   // A geometry is left alone just if its swaps are in doubt, or no repair is due. Otherwise none is
   // due afterward, so a second call changes nothing.
-  claim if is_in_doubt(old groups, park) {
+  claim if is_in_doubt(old groups, park, doubts) {
     identical(groups, old groups)
   } else {
     every group in groups { is_settled(group, are_rings, park) }
@@ -61,23 +63,25 @@ pub fn mend(edit groups: List<Group>, shape: Shape, park: Bounds?) {
   }
 
   claim groups.size == (old groups).size
-  claim is_in_doubt(old groups, park) or every g in 0..groups.size {
+  claim is_in_doubt(old groups, park, doubts) or every g in 0..groups.size {
     before = (old groups)[g]
     groups[g].size == before.size and every i in 0..before.size {
       before[i].is_changed() or is_faithful(before[i], groups[g][i], park)
     }
   }
 
+  claim every doubt: Doubt {
+    result.has(doubt) == (doubts.has(doubt) and has_doubted_swap(old groups, park, doubt))
+  }
+
   // Half a trail swapped back is worse than none.
   if has_position(groups, each => is_swapped(each, park))
-      and has_position(
-        groups,
-        each => not is_swapped(each, park) and not is_surely_right(each, park),
-      ) {
-    return
+      and has_position(groups, each => not is_order_known(each, park, doubts)) {
+    return doubts.filter(doubt => has_position(groups, each => is_covered(each, park, doubt)))
   }
 
   for edit group in groups { mend_group(edit group, shape is :polygon | :polygons, park) }
+  []
 }
 
 fn mend_group(edit group: Group, are_rings: Bool, park: Bounds?) {
@@ -109,6 +113,17 @@ fn is_swapped(position: Value, park: Bounds?) -> Bool {
   claim result == looks_swapped(position, park)
 
   vertex_of(position, park)?.fault?.kind == :swapped
+}
+
+fn is_order_known(position: Value, park: Bounds?, doubts: [Doubt]) -> Bool {
+  if not is_swapped(position, park) { return is_surely_right(position, park) }
+  not doubts.any(doubt => is_covered(position, park, doubt))
+}
+
+fn is_covered(position: Value, park: Bounds?, doubt: Doubt) -> Bool {
+  claim result == is_doubted(position, park, doubt)
+
+  doubt.covers(vertex_of(position, park)?.fault)
 }
 
 fn is_surely_right(position: Value, park: Bounds?) -> Bool {

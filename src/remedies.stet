@@ -3,10 +3,11 @@
 import ./anatomy { is_position, items_of }
 import ./antimeridian { is_stretched }
 import ./bounds { Bounds }
+import ./doubt { Doubt }
 import ./globe { Point }
 import ./marks { angle_at, closure_marks, direction_marks, edge_marks, point_of }
 import ./mend { Chain, Group }
-import ./order { has_swap_evidence }
+import ./order { has_swap_evidence, is_on_globe }
 import ./promises { looks_swapped }
 import ./ring { Role }
 import ./syntax { Value }
@@ -20,7 +21,25 @@ pub spec fn has_swap(groups: [Group], park: Bounds?) -> Bool {
   groups.any(group => group.any(chain => is_due_swapping(chain, park)))
 }
 
-pub spec fn is_in_doubt(groups: [Group], park: Bounds?) -> Bool {
+// Its latitude is possible, so only the bounds speak for it.
+spec fn is_weak_swap(value: Value, park: Bounds?) -> Bool {
+  looks_swapped(value, park) and is_on_globe(angle_at(value, 0), angle_at(value, 1))
+}
+
+pub spec fn is_doubted(value: Value, park: Bounds?, doubt: Doubt) -> Bool {
+  match doubt {
+    :outside_park => is_weak_swap(value, park)
+  }
+}
+
+pub spec fn has_doubted_swap(groups: [Group], park: Bounds?, doubt: Doubt) -> Bool {
+  groups.any(
+    group => group.any(chain => chain.positions.any(each => is_doubted(each, park, doubt)))
+  )
+}
+
+pub spec fn is_in_doubt(groups: [Group], park: Bounds?, doubts: [Doubt]) -> Bool {
+  if doubts.any(doubt => has_doubted_swap(groups, park, doubt)) { return true }
   has_swap(groups, park) and groups.any(group => group.any(chain => {
     chain.positions.any(each => not looks_swapped(each, park) and not looks_right(each, park))
   }))

@@ -1,5 +1,6 @@
 // Takes a file's bytes to those of its repaired copy.
 import ./bounds { Bounds }
+import ./doubt { Doubt, doubts_about }
 import ./mend { groups_of, mend }
 import ./objects
 import ./problem { Problem }
@@ -7,7 +8,8 @@ import ./report { Repairs, locate }
 import ./rewrite { Writer }
 import ./validate { byte_order_mark, read_tree }
 
-pub data Repaired { bytes: List<u8>, repairs: Repairs }
+// `doubts` has just those that cover one of the map's swaps.
+pub data Repaired { bytes: List<u8>, repairs: Repairs, doubts: List<Doubt> }
 
 // Returns none if the file isn't JSON.
 pub fn repair(file: [u8], park: Bounds? = none) -> Repaired? {
@@ -16,11 +18,12 @@ pub fn repair(file: [u8], park: Bounds? = none) -> Repaired? {
   text = file.strip_prefix(byte_order_mark) else file
   root = read_tree(text) catch _ { return none }
   checked = objects.check(root, park)
+  doubts = doubts_about(checked)
   var writer = Writer.new(file[..file.size - text.size], text)
-  var entries = List<Problem>(), repairs = Repairs {}
+  var entries = List<Problem>(), repairs = Repairs {}, raised = Set<Doubt>()
   for geometry in checked.flawed {
     var groups = groups_of(geometry.coordinates, geometry.shape)
-    mend(edit groups, geometry.shape, park)
+    raised.extend(mend(edit groups, geometry.shape, park, doubts))
 
     var swaps = List<Size>(), closings = List<Size>()
     for group in groups {
@@ -41,7 +44,7 @@ pub fn repair(file: [u8], park: Bounds? = none) -> Repaired? {
   }
 
   repairs.findings = locate(entries, text, root)
-  Repaired { bytes: writer.finish(), repairs }
+  Repaired { bytes: writer.finish(), repairs, doubts: doubts.filter(doubt => raised.has(doubt)) }
 }
 
 // The swap comes first, since `locate` keeps the order of two entries at one place.

@@ -3,6 +3,7 @@
 import random { Rng }
 import ./bounds { Bounds }
 import ./repair { repair }
+import ./validate { validate }
 
 // Some positions fit the overlapping park both ways round.
 table Park    | west: Int | south: Int | east: Int | north: Int {
@@ -268,6 +269,13 @@ fn expect_model_repair(geometries: [Geometry], park: Park?) {
   totals = "map: repaired: {swapped.with_noun("position")} swapped back, "
     + "{closed.with_noun("ring")} closed, {reversed.with_noun("ring")} reversed"
   expect first.repairs.lines("map") == before.listing + [totals]
+
+  words = Set.of(spots.flat_map(spot => spot.doubts(context)))
+  expect first.doubts.size == words.size
+  expect words.all(word => first.doubts.any(doubt => doubt.note().contains(word)))
+  if words.size > 0 {
+    expect validate(first.bytes, bounds).findings.any(found => found.problem.kind is :swapped)
+  }
 
   second = repair(first.bytes, bounds) else panic("the copy is JSON")
   expect second.bytes == first.bytes and second.repairs.lines("map").size == 1

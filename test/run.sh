@@ -62,4 +62,9 @@ if [ -w /dev/full ]; then
   expect_exit 3 sh -c '"$PROGRAM" --repair kept good > /dev/full'
   expect_text err 'the report is incomplete'
   cmp good kept
+
+  # The note on a swap that's in doubt isn't lost with it.
+  echo '{"type": "MultiPoint", "coordinates": [[51.5, 0], [53, 0]]}' > stray
+  expect_exit 3 sh -c '"$PROGRAM" --bounds -1,51,1,52 --repair noted stray > /dev/full'
+  expect_text err widen
 fi
