@@ -419,6 +419,31 @@ test "a doubt is only noted once a copy is saved" with scenarios {
   })
 }
 
+test "a map in meters has no position swapped" with scenarios {
+  map = """
+    \{"type":"FeatureCollection","crs":\{"type":"name","properties":\{"name":"Site grid in meters"}},"features":[
+    \{"type":"Feature","properties":\{"name":"Bench"},"geometry":\{"type":"Point","coordinates":[40,120]}},
+    \{"type":"Feature","properties":\{"name":"Bed"},"geometry":\{"type":"Polygon","coordinates":[[[10,10],[10,20],[20,20],[10,10]]]}}
+    ]}
+
+    """
+  stdout = """
+    grid.geojson: repaired: 0 positions swapped back, 0 rings closed, 1 ring reversed
+    fixed.geojson:1:29: warning: "crs" is obsolete, and coordinates are always WGS 84 longitude and latitude [obsolete-crs]
+        at crs
+    fixed.geojson:2:90: error: feature 1 "Bench": [40, 120] looks swapped: its latitude is impossible, and longitude goes first [swapped]
+        at features[0].geometry.coordinates
+    fixed.geojson: failed: 2 features, 1 error, 1 warning
+
+    """
+  with_tool(() => {
+    write_file("grid.geojson", map)
+    result = run_command("--repair fixed.geojson grid.geojson")
+    expect result.exit_code == 1 and result.stdout == stdout
+    expect note_words(result.stderr) == ["crs"]
+  })
+}
+
 test "rings that can't be closed are reported in the copy" with scenarios {
   map = """
     \{"type":"MultiPolygon","coordinates":[[[[10, 0], [10, 1],  [11.50, 1]]],[[[170,0],[170,10],[-170,10],[-170,0]]],[[[0,0],[1,1]]]]}
