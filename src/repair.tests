@@ -1,4 +1,4 @@
-import ./helpers { collection, feature, geometry }
+import ./helpers { collection, feature, geometry, kinds }
 
 const london = Bounds.from_numbers(["-0.2", "51.4", "0.1", "51.6"])
 
@@ -71,6 +71,66 @@ test "a map that's all latitude first is swapped back in full, or not at all" (
 
   all_fit = benches.all(((east, north)) => east.abs() <= 15 and north.abs() <= 10)
   expect copy_of(collection(wrong), london) == collection(if all_fit { right } else { wrong })
+}
+
+table Crs     | is_trusted: Bool | value: Str {
+  unset       | true             | "null"
+  crs84       | true             | `{"type": "name", "properties": {"name": "urn:ogc:def:crs:OGC:1.3:CRS84"}}`
+  epsg        | true             | `{"properties": {"name": "EPSG:4326"}}`
+  escaped     | true             | `{"properties": {"name": "CRS8\u0034"}}`
+  grid        | false            | `{"type": "name", "properties": {"name": "Site grid"}}`
+  lower_case  | false            | `{"properties": {"name": "crs84"}}`
+  padded      | false            | `{"properties": {"name": "CRS84 "}}`
+  longer_code | false            | `{"properties": {"name": "EPSG:43260"}}`
+  other_code  | false            | `{"properties": {"name": "EPSG:14326"}}`
+  renamed     | false            | `{"properties": {"name": "CRS84", "name": "Site grid"}}`
+  number      | false            | `{"properties": {"name": 4326}}`
+  misplaced   | false            | `{"name": "CRS84", "properties": null}`
+  link        | false            | `{"type": "link", "properties": {"href": "CRS84"}}`
+  bare        | false            | `"EPSG:4326"`
+  empty       | false            | `{}`
+  off         | false            | "false"
+}
+
+// A crs is put just after the anchor. The check only looks in some objects.
+table Holder     | is_checked: Bool | anchor: Str {
+  map            | true             | `"FeatureCollection",`
+  bench          | true             | `"id": 1,`
+  point          | true             | `"Point",`
+  later_feature  | true             | `"id": 2,`
+  later_geometry | true             | `"MultiPoint",`
+  properties     | false            | `"name": "Bench",`
+  foreign_member | false            | `"by": "Ann",`
+  unknown_type   | false            | `"Spot",`
+}
+
+const survey = """
+  \{"type": "FeatureCollection", "source": \{"by": "Ann", "year": 2020}, "features": [
+    \{"type": "Feature", "id": 1, "properties": \{"name": "Bench", "seats": 3},
+      "geometry": \{"type": "Point", "coordinates": [40, 120]}},
+    \{"type": "Feature", "id": 2, "geometry": \{"type": "MultiPoint", "coordinates": []}},
+    \{"type": "Spot", "coordinates": []}
+  ]}
+  """
+
+test "a swap is made just if each crs that gets a warning is null or WGS 84" (
+  added: List<(Holder, Crs)>,
+) {
+  // Each is also tried alone, since one that isn't trusted would hide the rest.
+  expect_swap_if_trusted(added)
+  for one in added { expect_swap_if_trusted([one]) }
+}
+
+fn expect_swap_if_trusted(added: [(Holder, Crs)]) {
+  var map: Text = survey
+  for (holder, crs) in added {
+    map = map.replace(holder.anchor, "{holder.anchor} \"crs\": {crs.value},")
+  }
+
+  warned = added.filter(((holder, _)) => holder.is_checked)
+  expect kinds(map).count(kind => kind is :obsolete_crs) == warned.size
+  is_trusted = warned.all(((_, crs)) => crs.is_trusted)
+  expect copy_of(map) == if is_trusted { map.replace("40, 120", "120, 40") } else { map }
 }
 
 test "repairs are made just where the check looks, whatever else is wrong" {

@@ -135,13 +135,14 @@ fn Geometry.spots(self) -> List<Spot> {
 }
 
 // What's known of the whole map, before any repair.
-data Context { park: Park?, has_stray: Bool }
+data Context { park: Park?, has_stray: Bool, is_on_grid: Bool }
 
 // A word from the note of each rule that puts this position's swap in doubt.
 fn Spot.doubts(self, context: Context) -> List<Text> {
   var words = List<Text>()
   if not @is_swapped(context.park) { return words }
   if @is_on_globe() and context.has_stray { words.push("widen") }
+  if context.is_on_grid { words.push("crs") }
   words
 }
 
@@ -233,8 +234,6 @@ fn Page.list(edit self, index: Int, message: Str, steps: Str) {
   @listing.push("    at features[{index}].geometry.coordinates{steps}")
 }
 
-const opening = `{"type": "FeatureCollection", "features": [`
-
 test "the copy and its listing are the model's, and a second repair changes nothing" (
   seed: u64,
   park: Park?,
@@ -244,13 +243,16 @@ test "the copy and its listing are the model's, and a second repair changes noth
   // A large map nearly always has a position outside the park, so it takes small ones to see a weak
   // swap repaired.
   for size in [1, 1, 1, 2, 2, 2, 3, 5, 20] {
-    expect_model_repair(List.filled_by(size, _ => random_geometry(edit rng)), park)
+    geometries = List.filled_by(size, _ => random_geometry(edit rng))
+    expect_model_repair(geometries, park, is_on_grid: rng.chance(0.2))
   }
 }
 
-fn expect_model_repair(geometries: [Geometry], park: Park?) {
+fn expect_model_repair(geometries: [Geometry], park: Park?, is_on_grid: Bool) {
   spots = geometries.flat_map(geometry => geometry.spots())
-  context = Context { park, has_stray: spots.any(spot => spot.is_outside(park)) }
+  context = Context { park, has_stray: spots.any(spot => spot.is_outside(park)), is_on_grid }
+  crs = if is_on_grid { `"crs": {"properties": {"name": "Site grid"}}, ` } else { "" }
+  opening = `{"type": "FeatureCollection", ` + crs + `"features": [`
   var before = Page { text: opening }, after = Page { text: opening }
   var swapped = 0, closed = 0, reversed = 0
   for index, original in geometries {
