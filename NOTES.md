@@ -58,6 +58,8 @@ None.
 - README.md has the rules that put swaps in doubt all through a map. Each gives its note just if it
   covers one of the map's swaps, even one that would have been left anyway. The notes come in that
   order, before the report.
+- If an object repeats `crs`, each one counts. If a `crs` repeats `properties` or `name`, the last
+  counts.
 - Anything that stands where a position should, such as `null` or `[1]`, is neither swapped nor
   surely right. A line or a ring that isn't an array has no positions, and stops nothing.
 - A ring is left open if it has fewer than three positions, if one is malformed or out of range, or

@@ -82,6 +82,11 @@ gives one note on standard error, once the copy is saved.
   may be swapped too. Correct it, or widen the bounds. A gate that really is outside stops them just
   the same. Other swaps are still made, so a park that straddles 90°E or 90°W can still be left half
   swapped, unless the bounds hold all of it.
+- **A `crs` that gets `obsolete-crs` puts all the map's swaps in doubt,** on whichever object it is,
+  unless it's `null` or the `name` in its `properties` ends in exactly `CRS84` or `:4326`. Convert the
+  map, or remove a `crs` that's wrong. Only that name is read, so another system in degrees stops
+  swaps too, and a map in meters with no `crs` is taken for degrees. Geometries with no swap still
+  have their rings closed and reversed.
 
 ## What it checks
 

@@ -2,18 +2,36 @@
 import ./objects { Checked }
 import ./order { Fault }
 
-pub table Doubt | reason: Str | advice: Str {
-  outside_park  | "part of the map is outside the park, and may be swapped too" | "correct that part, or widen --bounds, and repair again"
-}
+pub type Doubt = outside_park | other_crs
 
 // A swap is weak if only the bounds speak for it.
-pub fn Doubt.covers(self, fault: Fault?) -> Bool { fault == :fits_reversed }
+pub fn Doubt.covers(self, fault: Fault?) -> Bool {
+  is_weak_swap = fault == :fits_reversed
+  match self {
+    :outside_park => is_weak_swap
+    :other_crs => fault?.kind == :swapped
+  }
+}
 
-pub fn Doubt.note(self) -> Text { "some swaps weren't repaired, since {@reason}: {@advice}" }
+pub fn Doubt.note(self) -> Text {
+  (reason, advice) = match self {
+    :outside_park => (
+      "part of the map is outside the park, and may be swapped too",
+      "correct that part, or widen --bounds, and repair again",
+    )
+    :other_crs => (
+      "the map has a crs that may not be longitude and latitude",
+      "convert the map to WGS 84, or remove the crs if it's wrong, and repair again",
+    )
+  }
+
+  "some swaps weren't repaired, since {reason}: {advice}"
+}
 
 // Takes the check of the original map.
 pub fn doubts_about(map: Checked) -> List<Doubt> {
   Doubt.all.filter(doubt => match doubt {
     :outside_park => map.problems.any(problem => problem.kind is :outside_park)
+    :other_crs => map.has_other_crs
   })
 }

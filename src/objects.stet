@@ -54,6 +54,7 @@ pub data Checked {
   feature_count: Int,
   flawed: List<Flawed>,
   footprint: Footprint,
+  has_other_crs: Bool,  // whether any crs that was warned of may not be WGS 84
 }
 
 type Checker {
@@ -62,6 +63,7 @@ type Checker {
   feature_count: Int = 0,
   flawed: List<Flawed> = [],
   footprint: Footprint = Footprint {},  // an object's points are the last when it's finished
+  has_other_crs: Bool = false,
 }
 
 pub fn check(root: Value, park: Bounds?) -> Checked {
@@ -79,6 +81,7 @@ pub fn check(root: Value, park: Bounds?) -> Checked {
     feature_count: checker.feature_count,
     flawed: checker.flawed,
     footprint: checker.footprint,
+    has_other_crs: checker.has_other_crs,
   }
 }
 
@@ -181,6 +184,7 @@ fn Checker.check_names(edit self, members: [Member], object_type: ObjectType) {
     if name == "crs" {
       message = `"crs" is obsolete, and coordinates are always WGS 84 longitude and latitude`
       @add(member.offset, :obsolete_crs, message)
+      if not is_null_or_wgs84(member.value) { @has_other_crs = true }
     }
 
     if not is_defined(name) { continue }
@@ -195,6 +199,12 @@ fn Checker.check_names(edit self, members: [Member], object_type: ObjectType) {
 
     seen.add(name)
   }
+}
+
+fn is_null_or_wgs84(crs: Value) -> Bool {
+  if crs.content is :null { return true }
+  name = crs.get("properties")?.get("name") else return false
+  name.content is :string(text) and (text.ends_with("CRS84") or text.ends_with(":4326"))
 }
 
 fn Checker.check_collection(edit self, object: Value, name: Str, slot: Slot) {
