@@ -444,6 +444,28 @@ test "a map in meters has no position swapped" with scenarios {
   })
 }
 
+test "a trail isn't bent in a park whose longitudes and latitudes overlap" with scenarios {
+  map = """
+    \{"type":"FeatureCollection","features":[
+    \{"type":"Feature","properties":\{"name":"Trail"},"geometry":\{"type":"LineString","coordinates":[[30.505,30.54],[30.52,30.505],[30.51,30.545]]}}
+    ]}
+
+    """
+  stdout = """
+    egypt.geojson: repaired: 0 positions swapped back, 0 rings closed, 0 rings reversed
+    fixed.geojson:2:111: error: feature 1 "Trail": [30.52, 30.505] looks swapped: it's in the park only when reversed, and longitude goes first [swapped]
+        at features[0].geometry.coordinates[1]
+    fixed.geojson: failed: 1 feature, 1 error, 0 warnings
+
+    """
+  with_tool(() => {
+    write_file("egypt.geojson", map)
+    result = run_command("--bounds 30.5,30.51,30.53,30.55 --repair fixed.geojson egypt.geojson")
+    expect result.exit_code == 1 and result.stdout == stdout
+    expect note_words(result.stderr) == ["overlap"] and read_file("fixed.geojson") == map
+  })
+}
+
 test "rings that can't be closed are reported in the copy" with scenarios {
   map = """
     \{"type":"MultiPolygon","coordinates":[[[[10, 0], [10, 1],  [11.50, 1]]],[[[170,0],[170,10],[-170,10],[-170,0]]],[[[0,0],[1,1]]]]}
