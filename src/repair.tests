@@ -73,6 +73,31 @@ test "a map that's all latitude first is swapped back in full, or not at all" (
   expect copy_of(collection(wrong), london) == collection(if all_fit { right } else { wrong })
 }
 
+// In steps of 30 degrees, so that edges often meet.
+type LongitudeStep = Int where -6 <= it <= 6
+type LatitudeStep = Int where -3 <= it <= 3
+
+test "a weak swap is made just if no number is both a longitude and a latitude of the park" (
+  west: LongitudeStep,
+  east: LongitudeStep,
+  a: LatitudeStep,
+  b: LatitudeStep,
+) {
+  (south, north) = (min(a, b), max(a, b))
+  park = Bounds.from_numbers(["{30 * west}", "{30 * south}", "{30 * east}", "{30 * north}"])
+
+  // These run east from the west edge, and may pass from 6 to -6.
+  longitudes = List.filled_by((east - west).floor_mod(13) + 1, i => (west + i + 6) % 13 - 6)
+  overlaps = longitudes.any(x => south <= x <= north)
+  for x in longitudes {
+    for y in south..=north {
+      written = geometry("Point", "[{30 * y}, {30 * x}]")
+      moved = geometry("Point", "[{30 * x}, {30 * y}]")
+      expect copy_of(written, park) == if overlaps and x.abs() <= 3 { written } else { moved }
+    }
+  }
+}
+
 table Crs     | is_trusted: Bool | value: Str {
   unset       | true             | "null"
   crs84       | true             | `{"type": "name", "properties": {"name": "urn:ogc:def:crs:OGC:1.3:CRS84"}}`

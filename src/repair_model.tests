@@ -19,6 +19,10 @@ fn Park.has_longitude(self, x: Int) -> Bool { @west <= x <= @east }
 
 fn Park.has_latitude(self, y: Int) -> Bool { @south <= y <= @north }
 
+fn Park.overlaps(self) -> Bool {
+  List.filled_by(181, i => i - 90).any(n => @has_longitude(n) and @has_latitude(n))
+}
+
 data Number { value: Int, spelling: Text }
 
 // It's malformed if it has only one number.
@@ -143,6 +147,7 @@ fn Spot.doubts(self, context: Context) -> List<Text> {
   if not @is_swapped(context.park) { return words }
   if @is_on_globe() and context.has_stray { words.push("widen") }
   if context.is_on_grid { words.push("crs") }
+  if @is_on_globe() and context.park?.overlaps() == true { words.push("overlap") }
   words
 }
 
