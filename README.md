@@ -87,6 +87,10 @@ gives one note on standard error, once the copy is saved.
   map, or remove a `crs` that's wrong. Only that name is read, so another system in degrees stops
   swaps too, and a map in meters with no `crs` is taken for degrees. Geometries with no swap still
   have their rings closed and reversed.
+- **If some number is both a longitude and a latitude of the bounds, edges included, weak swaps are
+  in doubt,** since a correct position just outside could fit when reversed. Look at each on a map,
+  and swap it by hand. If the two ranges are close but don't meet, a correct position that strays
+  far enough can still be moved.
 
 ## What it checks
 

@@ -79,6 +79,13 @@ pub fn Bounds.contains(self, point: Point) -> Bool {
     and (@spans(point.longitude) or (is_on_antimeridian and @spans(-point.longitude)))
 }
 
+// Whether some number is both one of its longitudes and one of its latitudes.
+pub fn Bounds.overlaps_its_reverse(self) -> Bool {
+  claim result == any number: Latitude { @contains(Point { longitude: number, latitude: number }) }
+
+  @spans(@south) or @south <= @west <= @north
+}
+
 fn Bounds.spans(self, longitude: Angle) -> Bool {
   if @crosses_antimeridian() {
     longitude >= @west or longitude <= @east

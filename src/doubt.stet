@@ -1,14 +1,15 @@
 // What can put swaps in doubt all through a map, so that a repair leaves them alone.
+import ./bounds { Bounds }
 import ./objects { Checked }
 import ./order { Fault }
 
-pub type Doubt = outside_park | other_crs
+pub type Doubt = outside_park | other_crs | overlap
 
 // A swap is weak if only the bounds speak for it.
 pub fn Doubt.covers(self, fault: Fault?) -> Bool {
   is_weak_swap = fault == :fits_reversed
   match self {
-    :outside_park => is_weak_swap
+    :outside_park | :overlap => is_weak_swap
     :other_crs => fault?.kind == :swapped
   }
 }
@@ -23,15 +24,20 @@ pub fn Doubt.note(self) -> Text {
       "the map has a crs that may not be longitude and latitude",
       "convert the map to WGS 84, or remove the crs if it's wrong, and repair again",
     )
+    :overlap => (
+      "the longitudes and latitudes of --bounds overlap, so a correct position can look swapped",
+      "look at each on a map, and swap it by hand, or give bounds that hold it if it's right",
+    )
   }
 
   "some swaps weren't repaired, since {reason}: {advice}"
 }
 
 // Takes the check of the original map.
-pub fn doubts_about(map: Checked) -> List<Doubt> {
+pub fn doubts_about(map: Checked, park: Bounds?) -> List<Doubt> {
   Doubt.all.filter(doubt => match doubt {
     :outside_park => map.problems.any(problem => problem.kind is :outside_park)
     :other_crs => map.has_other_crs
+    :overlap => park is some(bounds) and bounds.overlaps_its_reverse()
   })
 }

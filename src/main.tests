@@ -466,6 +466,22 @@ test "a trail isn't bent in a park whose longitudes and latitudes overlap" with 
   })
 }
 
+test "each rule gives one note, and only if it puts a swap in doubt" with scenarios {
+  (positions, words) = each(
+    ("[25, 10], [26, 10], [50, 50], [60, 60]", "widen, crs, overlap"),
+    ("[25, 10]", "crs, overlap"),
+    ("[25, 100], [50, 50]", "crs"),
+    ("[10, 25], [50, 50]", ""),
+  )
+  posts = `{"type": "MultiPoint", "crs": {}, "coordinates": [` + positions + "]}"
+  map = `{"type": "GeometryCollection", "geometries": [` + "{posts}, {posts}]}"
+  with_tool(() => {
+    result = run_command("--bounds 0,5,20,30 --repair new", input: map)
+    expect note_words(result.stderr).join(", ") == words and read_file("new") == map
+    expect result.exit_code == if words == "" { 0 } else { 1 }
+  })
+}
+
 test "rings that can't be closed are reported in the copy" with scenarios {
   map = """
     \{"type":"MultiPolygon","coordinates":[[[[10, 0], [10, 1],  [11.50, 1]]],[[[170,0],[170,10],[-170,10],[-170,0]]],[[[0,0],[1,1]]]]}

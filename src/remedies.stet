@@ -28,7 +28,7 @@ spec fn is_weak_swap(value: Value, park: Bounds?) -> Bool {
 
 pub spec fn is_doubted(value: Value, park: Bounds?, doubt: Doubt) -> Bool {
   match doubt {
-    :outside_park => is_weak_swap(value, park)
+    :outside_park | :overlap => is_weak_swap(value, park)
     :other_crs => looks_swapped(value, park)
   }
 }

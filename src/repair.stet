@@ -18,7 +18,7 @@ pub fn repair(file: [u8], park: Bounds? = none) -> Repaired? {
   text = file.strip_prefix(byte_order_mark) else file
   root = read_tree(text) catch _ { return none }
   checked = objects.check(root, park)
-  doubts = doubts_about(checked)
+  doubts = doubts_about(checked, park)
   var writer = Writer.new(file[..file.size - text.size], text)
   var entries = List<Problem>(), repairs = Repairs {}, raised = Set<Doubt>()
   for geometry in checked.flawed {

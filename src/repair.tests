@@ -39,9 +39,14 @@ test "a geometry is swapped back only if each of its other positions is surely r
 }
 
 test "a position that fits the park both ways round, or neither, isn't surely right" {
+  park = Bounds.from_numbers(["0", "5", "120", "30"])
+  expect_repair("LineString", "[[25, 100], [1, 6]]", "[[100, 25], [1, 6]]", park)
+  expect_no_repair("LineString", "[[25, 100], {each("[10, 11]", "[40, 41]")}]", park)
+}
+
+test "a weak swap in an overlapping park is left, even if the rest is surely right" {
   park = Bounds.from_numbers(["0", "5", "20", "30"])
-  expect_repair("LineString", "[[25, 10], [1, 6]]", "[[10, 25], [1, 6]]", park)
-  expect_no_repair("LineString", "[[25, 10], {each("[10, 11]", "[40, 41]")}]", park)
+  expect_no_repair("LineString", "[[25, 10], {each("[1, 6]", "[10, 11]", "[40, 41]")}]", park)
 }
 
 test "a line that isn't an array doesn't stop the swaps in another" {
