@@ -482,6 +482,30 @@ test "each rule gives one note, and only if it puts a swap in doubt" with scenar
   })
 }
 
+test "a hole that surrounds its outer ring keeps the warning, whichever is backward"
+    with scenarios {
+  map = """
+    \{"type":"FeatureCollection","features":[
+    \{"type":"Feature","properties":\{"name":"Pond"},"geometry":\{"type":"Polygon","coordinates":[[[1,1],[2,2],[2,1],[1,1]],[[0,0],[0,9],[9,9],[9,0],[0,0]]]}},
+    \{"type":"Feature","properties":\{"name":"Pools"},"geometry":\{"type":"MultiPolygon","coordinates":[[[[1,1],[2,1],[2,2],[1,1]],[[0,0],[9,0],[9,9],[0,9],[0,0]]],[[[20,0],[20,9],[29,9],[29,0],[20,0]],[[21,1],[22,2],[22,1],[21,1]]]]}}
+    ]}
+
+    """
+  stdout = """
+    ponds.geojson: repaired: 0 positions swapped back, 0 rings closed, 1 ring reversed
+    fixed.geojson:2:92: warning: feature 1 "Pond": the outer ring runs clockwise, but should run counterclockwise [backward-ring]
+        at features[0].geometry.coordinates[0]
+    fixed.geojson:3:125: warning: feature 2 "Pools": this hole runs counterclockwise, but should run clockwise [backward-ring]
+        at features[1].geometry.coordinates[0][1]
+    fixed.geojson: passed: 2 features, 0 errors, 2 warnings
+
+    """
+  with_tool(() => {
+    write_file("ponds.geojson", map)
+    expect run_command("--repair fixed.geojson ponds.geojson") == CommandResult { stdout }
+  })
+}
+
 test "rings that can't be closed are reported in the copy" with scenarios {
   map = """
     \{"type":"MultiPolygon","coordinates":[[[[10, 0], [10, 1],  [11.50, 1]]],[[[170,0],[170,10],[-170,10],[-170,0]]],[[[0,0],[1,1]]]]}
