@@ -8,9 +8,9 @@ import ./coordinates { Shape, backward_area, vertex_of }
 import ./doubt { Doubt }
 import ./promises { looks_swapped }
 import ./remedies {
-  area_if_backward, has_doubted_swap, is_called_unclosed, is_closing, is_doubted, is_due_closing,
-  is_due_reversing, is_due_swapping, is_exchanged, is_faithful, is_in_doubt, is_reversing,
-  is_settled, is_swapping, looks_right, points_of, role_at, seems_misordered,
+  area_if_backward, has_doubted_swap, hides_no_misorder, is_called_unclosed, is_closing, is_doubted,
+  is_due_closing, is_due_reversing, is_due_swapping, is_exchanged, is_faithful, is_in_doubt,
+  is_reversing, is_settled, is_swapping, looks_right, points_of, role_at, seems_misordered,
 }
 import ./ring { Role, closure_problem }
 import ./syntax { Value }
@@ -70,6 +70,7 @@ pub fn mend(edit groups: List<Group>, shape: Shape, park: Bounds?, doubts: [Doub
     }
   }
 
+  claim every g in 0..groups.size { hides_no_misorder((old groups)[g], groups[g], park) }
   claim every doubt: Doubt {
     result.has(doubt) == (doubts.has(doubt) and has_doubted_swap(old groups, park, doubt))
   }
@@ -90,6 +91,7 @@ fn mend_group(edit group: Group, are_rings: Bool, park: Bounds?) {
     (old group)[i].is_changed() or is_faithful((old group)[i], group[i], park)
   }
 
+  claim hides_no_misorder(old group, group, park)
   claim is_settled(group, are_rings, park)
   claim if is_settled(old group, are_rings, park) { identical(group, old group) }
 

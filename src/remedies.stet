@@ -5,13 +5,13 @@ import ./antimeridian { is_stretched }
 import ./bounds { Bounds }
 import ./doubt { Doubt }
 import ./globe { Point }
-import ./marks { angle_at, closure_marks, direction_marks, edge_marks, point_of }
+import ./marks { angle_at, closure_marks, direction_marks, edge_marks, is_finely_written, point_of }
 import ./mend { Chain, Group }
 import ./order { has_swap_evidence, is_on_globe }
 import ./promises { looks_swapped }
 import ./ring { Role }
 import ./syntax { Value }
-import ./winding { twice_area }
+import ./winding { is_sliver, twice_area }
 
 pub spec fn looks_right(value: Value, park: Bounds?) -> Bool {
   is_position(value) and has_swap_evidence(angle_at(value, 1), angle_at(value, 0), park)
@@ -84,6 +84,29 @@ pub spec fn area_if_backward(ring: [Value], role: Role, park: Bounds?) -> Int? {
 
 pub spec fn role_at(index: Int) -> Role {
   if index == 0 { :outer } else { :hole }
+}
+
+// Twice the area of a ring whose direction is judged, and that isn't flat.
+pub spec fn area_if_judged(ring: [Value], park: Bounds?) -> Int? {
+  points = points_of(ring, park)
+  is_flat = twice_area(points) == 0
+    or (is_sliver(points) and ring.any(position => is_finely_written(position)))
+  is_judged = points.size == ring.size >= 4 and edge_marks(ring, park).size == 0
+  if is_judged and not is_flat { some(twice_area(points).abs()) } else { none }
+}
+
+pub spec fn has_larger_hole(rings: [Chain], park: Bounds?) -> Bool {
+  rings.size > 0
+    and area_if_judged(rings[0].positions, park) is some(outer)
+    and any i in 1..rings.size {
+      area_if_judged(rings[i].positions, park) is some(hole) and hole > outer
+    }
+}
+
+// Rule 13, said of the polygon as it ends up.
+pub spec fn hides_no_misorder(before: [Chain], after: [Chain], park: Bounds?) -> Bool {
+  before.any(ring => ring.was_reversed)
+    or not (has_larger_hole(after, park) and after.any(ring => ring.was_reversed))
 }
 
 pub spec fn seems_misordered(rings: [Chain], park: Bounds?) -> Bool {

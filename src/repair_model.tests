@@ -116,7 +116,7 @@ fn Row.is_open(self) -> Bool {
   @spots[0].numbers.map(n => n.value) != @spots[@spots.size - 1].numbers.map(n => n.value)
 }
 
-// Twice the area, if the ring is called backward, and otherwise 0.
+// Twice the area, which is negative if the ring runs the right way, and 0 if that isn't judged.
 fn Row.backward_area(self, is_hole: Bool) -> Int {
   if @spots.size < 4 or not @spots.all(spot => spot.is_on_globe()) { return 0 }
   var clockwise_area = 0
@@ -126,7 +126,7 @@ fn Row.backward_area(self, is_hole: Bool) -> Int {
     clockwise_area += (b.x() - a.x()) * (b.y() + a.y())
   }
 
-  max(if is_hole { -clockwise_area } else { clockwise_area }, 0)
+  if is_hole { -clockwise_area } else { clockwise_area }
 }
 
 // A position's group, row and index.
@@ -179,7 +179,7 @@ fn Geometry.repair(edit self, context: Context) -> Changes {
     }
 
     areas = List.filled_by(rows.size, r => rows[r].backward_area(is_hole: r > 0))
-    if not has_rings or areas.any(area => area > areas[0] > 0) { continue }
+    if not has_rings or areas.any(area => area.abs() > areas[0].abs() > 0) { continue }
     for r, edit row in rows {
       if areas[r] > 0 and not row.is_open() {
         row.spots.reverse()
