@@ -23,6 +23,7 @@ None.
     same.
 12. A repair never moves a position whose swap is in doubt, and a copy that still has one never
     passes.
+13. A repair never reverses a ring of a polygon whose hole is judged larger than its outer ring.
 
 ## Other rules
 - An edge that's meant to go the long way, as in a mask of the world from -180 to 180, still gets
@@ -64,8 +65,8 @@ None.
   surely right. A line or a ring that isn't an array has no positions, and stops nothing.
 - A ring is left open if it has fewer than three positions, if one is malformed or out of range, or
   if the new edge would be an unsplit crossing. An open ring is never reversed.
-- If a polygon's outer ring and a hole of greater area are both called backward, none of its rings
-  is reversed, even if one of those two is open. Areas are those of the rounded positions.
+- A hole and its outer ring are compared even if one of them is left open. Areas are those of the
+  rounded positions.
 - Numbers and positions move as they're written, and the commas and spacing between them stay. An
   added position is a copy of the first, after any swap, and is separated as the last two were.
 - Swaps and closings are listed at their places in the original. A geometry's swaps get one entry,

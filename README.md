@@ -92,6 +92,11 @@ gives one note on standard error, once the copy is saved.
   and swap it by hand. If the two ranges are close but don't meet, a correct position that strays
   far enough can still be moved.
 
+**If a hole has a greater area than its outer ring, none of that polygon's rings is reversed,**
+whichever way those two run, since they're probably in the wrong order. A ring that's flat, or whose
+direction isn't judged, isn't compared, and equal areas stop nothing. This gives no note. It only
+keeps the `backward-ring` warnings, so rings in the wrong order that have none still go unnoticed.
+
 ## What it checks
 
 | Error | Meaning |

@@ -13,7 +13,7 @@ import ./marks {
 import ./order { Fault, judge }
 import ./position { Position }
 import ./problem { Kind, Problem, wrong_value }
-import ./remedies { area_if_backward }
+import ./remedies { area_if_judged, has_direction, is_called_backward }
 import ./ring { Role, closure_problem, direction_problem, sliver_problem }
 import ./structure {
   are_positions, has_shape, has_structure_error, is_line, is_polygon, is_ring, tracks_structure,
@@ -61,19 +61,24 @@ pub fn vertex_of(value: Value, park: Bounds?) -> Vertex? {
   checker.read_vertex(value)
 }
 
-// Twice the area of a ring that the check calls backward. It's none for any other.
-pub fn backward_area(ring: [Value], role: Role, park: Bounds?) -> i128? {
-  claim result == area_if_backward(ring, role, park)
+pub data JudgedRing { twice_area: i128, is_backward: Bool }
+
+// What the check makes of a ring. It's none if the ring is flat, or its direction isn't judged.
+pub fn judge_ring(ring: [Value], role: Role, park: Bounds?) -> JudgedRing? {
+  claim result?.twice_area == area_if_judged(ring, park)
+  claim (result?.is_backward == true) == is_called_backward(ring, role, park)
 
   var checker = Checker { park }
   vertices = checker.check_positions(ring)
   if not checker.check_edges(vertices, proof_only(ring)) { return none }
-  checker.check_direction(0, role, vertices, proof_only(ring))
+  if not checker.check_direction(0, role, vertices, proof_only(ring)) { return none }
   proof backward_marks(checker.problems)
   proof only_direction_is_backward(ring, park)
-  if not checker.problems.any(problem => problem.kind is :backward_ring) { return none }
   proof points_are_read(vertices, ring, park)
-  unsigned_twice_area(vertices.filter_map(vertex => vertex?.point))
+  JudgedRing {
+    twice_area: unsigned_twice_area(vertices.filter_map(vertex => vertex?.point)),
+    is_backward: checker.problems.any(problem => problem.kind is :backward_ring),
+  }
 }
 
 fn Checker.check_shape(edit self, coordinates: Value, shape: Shape) {
@@ -171,7 +176,7 @@ fn Checker.check_ring(edit self, ring: Value, role: Role) {
 
   // Stretched around the globe, a ring runs the opposite way to the one that its author meant.
   if @check_edges(vertices, proof_only(items)) {
-    @check_direction(ring.offset, role, vertices, proof_only(items))
+    _ = @check_direction(ring.offset, role, vertices, proof_only(items))
   }
 }
 
@@ -187,26 +192,32 @@ fn Checker.check_closure(edit self, vertices: [Vertex?], items: ProofOnly<[Value
   }
 }
 
+// Returns false if the ring has no direction.
 fn Checker.check_direction(
   edit self,
   offset: Size,
   role: Role,
   vertices: [Vertex?],
   items: ProofOnly<[Value]>,
-) {
+) -> Bool {
   proved require are_read(vertices, items, @park)
   claim marks_in(@problems) == marks_in(old @problems) + direction_marks(offset, role, items, @park)
+  claim result == has_direction(items, @park)
   claim tracks_structure(old @problems, @problems, true)
 
   points = vertices.filter_map(vertex => vertex?.point)
   proof points_are_read(vertices, items, @park)
-  if points.size < vertices.size or points.size < min_ring_positions { return }
+  if points.size < vertices.size or points.size < min_ring_positions { return false }
   if is_thin(points)
       and vertices.any(vertex => vertex is some(found) and found.position.is_rounded()) {
     @problems.push(sliver_problem(offset))
-  } else if direction_problem(offset, role, points) is some(problem) {
-    @problems.push(problem)
+    return false
   }
+
+  problem = direction_problem(offset, role, points) else return true
+  is_flat = problem.kind is :flat_ring
+  @problems.push(problem)
+  not is_flat
 }
 
 // Returns false if any edge is stretched around the globe.

@@ -4,13 +4,13 @@ part proofs/mend
 import ./anatomy { items_of }
 import ./antimeridian { is_stretched }
 import ./bounds { Bounds }
-import ./coordinates { Shape, backward_area, vertex_of }
+import ./coordinates { Shape, judge_ring, vertex_of }
 import ./doubt { Doubt }
 import ./promises { looks_swapped }
 import ./remedies {
-  area_if_backward, has_doubted_swap, hides_no_misorder, is_called_unclosed, is_closing, is_doubted,
-  is_due_closing, is_due_reversing, is_due_swapping, is_exchanged, is_faithful, is_in_doubt,
-  is_reversing, is_settled, is_swapping, looks_right, points_of, role_at, seems_misordered,
+  has_doubted_swap, has_larger_hole, hides_no_misorder, is_called_backward, is_called_unclosed,
+  is_closing, is_doubted, is_due_closing, is_due_reversing, is_due_swapping, is_exchanged,
+  is_faithful, is_in_doubt, is_reversing, is_settled, is_swapping, looks_right, points_of, role_at,
 }
 import ./ring { Role, closure_problem }
 import ./syntax { Value }
@@ -197,17 +197,18 @@ fn reverse_rings(edit rings: Group, park: Bounds?) {
     is_reversing((old rings)[i], rings[i], is_due_reversing(old rings, i, park))
   }
 
-  areas = List.filled_by(rings.size, i => {
-    backward_area(rings[i].positions, if i == 0 { :outer } else { :hole }, park)
+  judged = List.filled_by(rings.size, i => {
+    judge_ring(rings[i].positions, if i == 0 { :outer } else { :hole }, park)
   })
 
   // The rings were probably listed in the wrong order, and reversing them would hide that.
-  if areas.first() is some(some(outer)) and areas.any(area => area is some(hole) and hole > outer) {
+  if judged.first() is some(some(outer))
+      and judged.any(ring => ring is some(hole) and hole.twice_area > outer.twice_area) {
     return
   }
 
   for i, edit ring in rings {
-    if areas[i] is not none and not is_open(ring.positions) {
+    if judged[i]?.is_backward == true and not is_open(ring.positions) {
       ring.positions.reverse()
       ring.was_reversed = true
     }

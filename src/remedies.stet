@@ -73,26 +73,26 @@ pub spec fn points_of(ring: [Value], park: Bounds?) -> [Point] {
   ring.filter_map(position => point_of(position, park))
 }
 
-// Twice the area of a ring that's called backward.
-pub spec fn area_if_backward(ring: [Value], role: Role, park: Bounds?) -> Int? {
-  if edge_marks(ring, park).size > 0 or direction_marks(0, role, ring, park).size == 0 {
-    return none
-  }
-
-  twice_area(points_of(ring, park)).abs()
+pub spec fn is_called_backward(ring: [Value], role: Role, park: Bounds?) -> Bool {
+  edge_marks(ring, park).size == 0 and direction_marks(0, role, ring, park).size > 0
 }
 
 pub spec fn role_at(index: Int) -> Role {
   if index == 0 { :outer } else { :hole }
 }
 
+// Leaving aside any unsplit crossing.
+pub spec fn has_direction(ring: [Value], park: Bounds?) -> Bool {
+  points = points_of(ring, park)
+  points.size == ring.size >= 4
+    and twice_area(points) != 0
+    and not (is_sliver(points) and ring.any(position => is_finely_written(position)))
+}
+
 // Twice the area of a ring whose direction is judged, and that isn't flat.
 pub spec fn area_if_judged(ring: [Value], park: Bounds?) -> Int? {
-  points = points_of(ring, park)
-  is_flat = twice_area(points) == 0
-    or (is_sliver(points) and ring.any(position => is_finely_written(position)))
-  is_judged = points.size == ring.size >= 4 and edge_marks(ring, park).size == 0
-  if is_judged and not is_flat { some(twice_area(points).abs()) } else { none }
+  if edge_marks(ring, park).size > 0 or not has_direction(ring, park) { return none }
+  twice_area(points_of(ring, park)).abs()
 }
 
 pub spec fn has_larger_hole(rings: [Chain], park: Bounds?) -> Bool {
@@ -109,19 +109,11 @@ pub spec fn hides_no_misorder(before: [Chain], after: [Chain], park: Bounds?) ->
     or not (has_larger_hole(after, park) and after.any(ring => ring.was_reversed))
 }
 
-pub spec fn seems_misordered(rings: [Chain], park: Bounds?) -> Bool {
-  rings.size > 0
-    and area_if_backward(rings[0].positions, :outer, park) is some(outer)
-    and any i in 1..rings.size {
-      area_if_backward(rings[i].positions, :hole, park) is some(hole) and hole > outer
-    }
-}
-
 pub spec fn is_due_reversing(rings: [Chain], index: Int, park: Bounds?) -> Bool {
   0 <= index < rings.size
-    and area_if_backward(rings[index].positions, role_at(index), park) is not none
+    and is_called_backward(rings[index].positions, role_at(index), park)
     and not is_called_unclosed(rings[index].positions)
-    and not seems_misordered(rings, park)
+    and not has_larger_hole(rings, park)
 }
 
 // Each of the next three says all that one step does to a chain.

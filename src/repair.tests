@@ -294,8 +294,9 @@ fn clockwise(side: Int) -> Text { "[[0,0],[0,{side}],[{side},{side}],[0,0]]" }
 
 fn counterclockwise(side: Int) -> Text { "[[0,0],[{side},{side}],[0,{side}],[0,0]]" }
 
-test "no ring is reversed in a polygon whose backward hole is larger than its backward outer ring" {
-  mixed_up = "[{clockwise(5)}, {counterclockwise(1)}, {counterclockwise(6)}]"
+test "no ring is reversed in a polygon whose hole is larger, whichever way the two run" {
+  outer = each(clockwise(5), counterclockwise(5))
+  mixed_up = "[{outer}, {counterclockwise(1)}, {each(clockwise(6), counterclockwise(6))}]"
   expect_repair(
     "MultiPolygon",
     "[{mixed_up}, [{clockwise(1)}]]",
@@ -313,13 +314,28 @@ test "that's judged once the rings are closed, and holds even if one is left ope
   expect_no_repair("Polygon", "[[[-170,0],[-10,1],[10,1],[170,0]], {counterclockwise(80)}]")
 }
 
-test "rings are reversed if the hole is no larger, or only one of the two is backward" {
-  (before, hole) = each(
-    ("[{clockwise(5)}, {counterclockwise(5)}]", 5),
-    ("[{clockwise(5)}, {clockwise(6)}]", 6),
-    ("[{counterclockwise(5)}, {counterclockwise(6)}]", 6),
+test "rings are reversed if the hole is no larger" {
+  side = each(4, 5)
+  outer = each(clockwise(5), counterclockwise(5))
+  before = "[{outer}, {each(clockwise(side), counterclockwise(side))}]"
+  expect_repair("Polygon", before, "[{counterclockwise(5)}, {clockwise(side)}]")
+}
+
+test "a ring that's flat, or whose direction isn't judged, is never compared" {
+  ring = each(
+    "[[170,0],[-170,0],[-170,9],[170,0]]",
+    "[[-170,0],[0,-9],[170,0]]",
+    "[[0,0],[0,1],[1],[1,1],[0,0]]",
+    "[[0,0],[0,200],[1,1],[1,0],[0,0]]",
+    "[[0,0],[1,1],[2,2],[0,0]]",
+    "[[0,0],[1,1.0000000000009],[2,2],[0,0]]",
   )
-  expect_repair("Polygon", before, "[{counterclockwise(5)}, {clockwise(hole)}]")
+  expect_repair("Polygon", "[{ring}, {counterclockwise(80)}]", "[{ring}, {clockwise(80)}]")
+  expect_repair(
+    "Polygon",
+    "[[[0,0],[0,1e-9],[1e-9,0],[0,0]], {ring}]",
+    "[[[0,0],[1e-9,0],[0,1e-9],[0,0]], {ring}]",
+  )
 }
 
 test "each part of a split feature is repaired on its own side" {

@@ -52,12 +52,12 @@ proof fn reversing_settles(before: [Chain], after: [Chain], park: Bounds?) {
 
   claim is_settled(after, true, park)
 
-  // If the rings seem misordered, none was reversed, so they still do.
-  if not seems_misordered(before, park) {
+  // If a hole is the larger, no ring was reversed, so it still is.
+  if not has_larger_hole(before, park) {
     prove every i in 0..before.size {
       not is_due_swapping(after[i], park)
         and not is_due_closing(after[i].positions, park)
-        and (area_if_backward(after[i].positions, role_at(i), park) is none
+        and (not is_called_backward(after[i].positions, role_at(i), park)
           or is_called_unclosed(after[i].positions))
     } by {
       if is_due_reversing(before, i, park) {
@@ -69,12 +69,11 @@ proof fn reversing_settles(before: [Chain], after: [Chain], park: Bounds?) {
 
 proof fn reversed_ring_is_right(before: Chain, after: Chain, role: Role, park: Bounds?) {
   require is_reversing(before, after, true), not is_due_swapping(before, park)
-  require area_if_backward(before.positions, role, park) is not none,
-    not is_called_unclosed(before.positions)
+  require is_called_backward(before.positions, role, park), not is_called_unclosed(before.positions)
 
   claim not is_due_swapping(after, park)
   claim not is_called_unclosed(after.positions)
-  claim area_if_backward(after.positions, role, park) is none
+  claim not is_called_backward(after.positions, role, park)
 
   points_are_reversed(before.positions, after.positions, park)
   reversing_turns_it_around(points_of(before.positions, park), points_of(after.positions, park))
