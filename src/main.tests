@@ -665,6 +665,51 @@ test "an extent is rounded, and ignores bboxes and foreign members" with scenari
   })
 }
 
+test "a mask of the world gets every longitude, and a reef that isn't split doesn't"
+    with scenarios {
+  mask = """
+    \{"type":"Polygon","coordinates":[[[-180,-85],[180,-85],[180,85],[-180,85],[-180,-85]],
+    [[-122.31,47.6],[-122.31,47.61],[-122.3,47.61],[-122.31,47.6]]]}
+
+    """
+  world = """
+    \{"type":"Polygon","coordinates":[[[-180,-85],[180,-85],[180,85],[-180,85],[-180,-85]]]}
+
+    """
+  reef = """
+    \{"type":"Polygon","coordinates":[[[179.9,-16.8],[180,-16.8],[-180,-16.8],[-179.9,-16.8],[-180,-16.7],[180,-16.7],[179.9,-16.8]]]}
+
+    """
+  stdout = """
+    mask.geojson:1:46: warning: the edge from [-180, -85] to [180, -85] goes the long way around the globe: to cross the antimeridian, split it there [unsplit-crossing]
+        at coordinates[0][1]
+    mask.geojson:1:65: warning: the edge from [180, 85] to [-180, 85] goes the long way around the globe: to cross the antimeridian, split it there [unsplit-crossing]
+        at coordinates[0][3]
+    mask.geojson: extent: -180,-85,180,85
+    mask.geojson: passed: 0 features, 0 errors, 2 warnings
+    world.geojson:1:46: warning: the edge from [-180, -85] to [180, -85] goes the long way around the globe: to cross the antimeridian, split it there [unsplit-crossing]
+        at coordinates[0][1]
+    world.geojson:1:65: warning: the edge from [180, 85] to [-180, 85] goes the long way around the globe: to cross the antimeridian, split it there [unsplit-crossing]
+        at coordinates[0][3]
+    world.geojson: extent: -180,-85,180,85
+    world.geojson: passed: 0 features, 0 errors, 2 warnings
+    reef.geojson:1:61: warning: the edge from [180, -16.8] to [-180, -16.8] goes the long way around the globe: to cross the antimeridian, split it there [unsplit-crossing]
+        at coordinates[0][2]
+    reef.geojson:1:102: warning: the edge from [-180, -16.7] to [180, -16.7] goes the long way around the globe: to cross the antimeridian, split it there [unsplit-crossing]
+        at coordinates[0][5]
+    reef.geojson: extent: 179.9,-16.8,-179.9,-16.7
+    reef.geojson: passed: 0 features, 0 errors, 2 warnings
+
+    """
+  with_tool(() => {
+    write_file("mask.geojson", mask)
+    write_file("world.geojson", world)
+    write_file("reef.geojson", reef)
+    expect run_command("--extent mask.geojson world.geojson reef.geojson")
+      == CommandResult { stdout }
+  })
+}
+
 test "each map that can be read gets its own extent" with scenarios {
   empty = """
     \{"type":"FeatureCollection","bbox":[1,2,3,4],"features":[
