@@ -113,3 +113,52 @@ test "a map's lines give the box that a slow search finds" (lines: List<List<Ste
   expect extent_of("MultiLineString", "[{written.join(", ")}]")
     == slow_sides(longitudes, edges).map(((west, east)) => "{west},0,{east},0")
 }
+
+// `longitude` is none if the position isn't counted.
+table Spot     | longitude: Int? | text: Str {
+  west         | -180            | "[-180, 0]"
+  east         | 180             | "[180, 0]"
+  rounded      | 180             | "[179.9999999999999, 0]"
+  near_west    | -179            | "[-179, 0]"
+  near_east    | 179             | "[179, 0]"
+  middle       | 0               | "[0, 0]"
+  swapped      | none            | "[0, 180]"
+  out_of_range | none            | "[180, 95]"
+  malformed    | none            | "[180]"
+}
+
+// A ring on the antimeridian, which may have one other position put in somewhere.
+data Loop { sides: List<Bool>, other: Spot?, other_place: u8 }
+
+fn Loop.spots(self) -> List<Spot> {
+  var spots = @sides.map(is_east => if is_east { Spot.east } else { Spot.west })
+  if @other is some(spot) { spots.insert(Int(@other_place) % (spots.size + 1), spot) }
+  spots
+}
+
+test "a ring that's all at 180 and -180 passes over every longitude, and a line doesn't" (
+  first: Loop,
+  second: Loop?,
+) {
+  title = each("Polygon", "MultiLineString")
+  parts = [some(first), second].filter_map(drawn => drawn?.spots())
+  var longitudes = List<Int>(), edges = List<(Int, Int)>()
+  for spots in parts {
+    counted = spots.filter_map(spot => spot.longitude)
+    longitudes.extend(counted)
+    for i in 1..spots.size {
+      (some(a), some(b)) = (spots[i - 1].longitude, spots[i].longitude) else continue
+      if (a - b).abs() <= 180 { edges.push((a, b)) }
+    }
+
+    if title == "Polygon"
+        and counted.size == spots.size
+        and Set.of(counted) == Set.of([-180, 180]) {
+      edges.push((-180, 180))
+    }
+  }
+
+  written = parts.map(spots => "[{spots.map(spot => spot.text).join(", ")}]")
+  expect extent_of(title, "[{written.join(", ")}]")
+    == slow_sides(longitudes, edges).map(((west, east)) => "{west},0,{east},0")
+}
