@@ -85,6 +85,9 @@ None.
   across the antimeridian needs only half, or the map has positions at both -180 and 180. Then it's
   the narrowest box across the antimeridian. Of two as narrow, it's the one whose east edge is less.
 - The box never cuts through a line or a ring, so a ring around a pole gives -180 to 180. But an edge
-  that gets `unsplit-crossing` counts only by its two ends, even in a mask of the world.
-- 180 and -180 keep their signs, so a map that's all on that line can give `180,5,-180,6`.
+  that gets `unsplit-crossing` counts only by its two ends.
+- A ring whose positions are all counted and at 180 or -180, with some at each, is a mask of the
+  world, and passes over every longitude. That holds for a hole too, and for a ring that's short, open
+  or flat.
+- 180 and -180 keep their signs, so any other map that's all on that line can give `180,5,-180,6`.
 - With `--repair`, a map that isn't JSON gets `extent: none` in its usual report.

@@ -46,6 +46,10 @@ out. It's `none` if no position counts or the file isn't JSON. With `--repair`, 
 A park at the antimeridian, like this one, gets a box that crosses it, with west greater than east,
 and not one that goes around the globe. NOTES.md says just when.
 
+A mask of the world gets -180 to 180. It's only recognized by a ring whose positions are all counted
+and at 180 or -180, with some at each. A ring with a corner anywhere else, even at 179.9, has its
+`unsplit-crossing` edges counted only by their ends, so its box may leave out most of it.
+
 **Look at an extent on a map, and widen it, before you use it as `--bounds`.** If the map had swaps
 that went unnoticed, its extent is wrong, and would hide them or have a repair swap correct positions.
 And it has no margin, so next year's bench may be just outside it.

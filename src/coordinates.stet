@@ -5,7 +5,7 @@ import ./anatomy { Part, is_position, items_of, numbers_of, part_of, parts_of_sh
 import ./antimeridian { is_stretched, stretched_edge }
 import ./bounds { Bounds }
 import ./extent { Footprint }
-import ./globe { Point, point_at, read_angle }
+import ./globe { Point, degree, point_at, read_angle }
 import ./marks {
   closure_marks, direction_marks, edge_marks, fault_of, marks_due, marks_in, part_marks,
   place_marks, point_of, points_due, points_of,
@@ -174,10 +174,19 @@ fn Checker.check_ring(edit self, ring: Value, role: Role) {
   vertices = @check_positions(items)
   @check_closure(vertices, proof_only(items))
 
+  // A mask's long edges are unsplit crossings, which add nothing to the footprint themselves.
+  if is_world_mask(vertices) { @footprint.add_every_longitude() }
+
   // Stretched around the globe, a ring runs the opposite way to the one that its author meant.
   if @check_edges(vertices, proof_only(items)) {
     _ = @check_direction(ring.offset, role, vertices, proof_only(items))
   }
+}
+
+fn is_world_mask(ring: [Vertex?]) -> Bool {
+  ring.all(vertex => vertex?.point is some(point) and point.longitude.abs() == 180 * degree)
+    and ring.any(vertex => vertex?.point?.longitude == -180 * degree)
+    and ring.any(vertex => vertex?.point?.longitude == 180 * degree)
 }
 
 // Here and below, `items` are the values that the vertices were read from.

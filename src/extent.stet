@@ -24,6 +24,10 @@ pub fn Footprint.add_edge(edit self, a: Point, b: Point) {
   }
 }
 
+pub fn Footprint.add_every_longitude(edit self) {
+  @spans.push(Span { west: -half_globe, east: half_globe })
+}
+
 pub fn Footprint.append(edit self, take other: Footprint) {
   @points.append(other.points)
   @spans.append(other.spans)
