@@ -118,8 +118,9 @@ fn is_swapped(position: Value, park: Bounds?) -> Bool {
 }
 
 fn is_order_known(position: Value, park: Bounds?, doubts: [Doubt]) -> Bool {
-  if not is_swapped(position, park) { return is_surely_right(position, park) }
-  not doubts.any(doubt => is_covered(position, park, doubt))
+  fault = vertex_of(position, park)?.fault
+  if fault?.kind != :swapped { return is_surely_right(position, park) }
+  not doubts.any(doubt => doubt.covers(fault))
 }
 
 fn is_covered(position: Value, park: Bounds?, doubt: Doubt) -> Bool {

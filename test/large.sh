@@ -58,3 +58,15 @@ awk 'BEGIN {
 grep -qxF 'benches: extent: 179,-17,-179.000001,-16' out
 "$PROGRAM" --bounds 179,-17,-179.000001,-16 benches > out
 grep -qxF 'benches: passed: 0 features, 0 errors, 0 warnings' out
+
+# 100,000 benches whose swaps all three rules put in doubt. Each rule gives one note.
+awk 'BEGIN {
+  printf "{\"type\":\"GeometryCollection\",\"geometries\":["
+  for (i = 0; i < 100000; i++) printf "{\"type\":\"Point\",\"coordinates\":[25.%06d,10]},", i
+  printf "{\"type\":\"Point\",\"crs\":{},\"coordinates\":[50,50]}]}"
+}' > doubts
+code=0
+"$PROGRAM" --bounds 0,5,20,30 --repair doubts.new doubts > out 2> err || code=$?
+[ "$code" = 1 ]
+[ "$(grep -c . err)" = 3 ]
+cmp doubts doubts.new
