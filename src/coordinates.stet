@@ -7,8 +7,8 @@ import ./bounds { Bounds }
 import ./extent { Footprint }
 import ./globe { Point, degree, point_at, read_angle }
 import ./marks {
-  closure_marks, direction_marks, edge_marks, fault_of, marks_due, marks_in, part_marks,
-  place_marks, point_of, points_due, points_of,
+  closure_marks, direction_marks, edge_marks, fault_of, marks_due, marks_in, marks_keep_kind,
+  part_marks, place_marks, point_of, points_due, points_of,
 }
 import ./order { Fault, judge }
 import ./position { Position }
@@ -72,7 +72,7 @@ pub fn judge_ring(ring: [Value], role: Role, park: Bounds?) -> JudgedRing? {
   vertices = checker.check_positions(ring)
   if not checker.check_edges(vertices, proof_only(ring)) { return none }
   if not checker.check_direction(0, role, vertices, proof_only(ring)) { return none }
-  proof backward_marks(checker.problems)
+  proof marks_keep_kind(checker.problems, :backward_ring)
   proof only_direction_is_backward(ring, park)
   proof points_are_read(vertices, ring, park)
   JudgedRing {

@@ -107,6 +107,15 @@ pub spec fn direction_marks(offset: Size, role: Role, positions: [Value], park: 
   mark_if(has_direction and is_backward(role, points), :backward_ring, offset)
 }
 
+pub proof fn marks_keep_kind(problems: [Problem], kind: Kind) {
+  require is_marked(kind)
+
+  claim problems.any(problem => problem.kind == kind)
+    == marks_in(problems).any(mark => mark.kind == kind)
+
+  if problems.size > 0 { marks_keep_kind(problems[..problems.size - 1], kind) }
+}
+
 pub proof fn reordering_keeps_marks(a: [Problem], b: [Problem]) {
   require is_permutation(a, b)
 

@@ -1,6 +1,8 @@
 // Takes a file's bytes to those of its repaired copy.
+import ./anatomy { parts_in }
 import ./bounds { Bounds }
 import ./doubt { Doubt, doubts_about }
+import ./marks { marks_due, marks_keep_kind }
 import ./mend { groups_of, mend }
 import ./objects
 import ./problem { Problem }
@@ -15,10 +17,22 @@ pub data Repaired { bytes: List<u8>, repairs: Repairs, doubts: List<Doubt> }
 pub fn repair(file: [u8], park: Bounds? = none) -> Repaired? {
   claim (result is none) == (read_tree(file.strip_prefix(byte_order_mark) else file) fails _)
 
+  // Each geometry is mended with the doubts about the whole of the original map.
+  claim before mend(_, _, bounds, given) {
+    bounds == park
+      and last read_tree returned tree
+      and last objects.check returned map
+      and given.has(:outside_park)
+        == marks_due(parts_in(tree, false), park).any(mark => mark.kind is :outside_park)
+      and given.has(:other_crs) == map.has_other_crs
+      and given.has(:overlap) == (park is some(box) and box.overlaps_its_reverse())
+  }
+
   text = file.strip_prefix(byte_order_mark) else file
   root = read_tree(text) catch _ { return none }
   checked = objects.check(root, park)
   doubts = doubts_about(checked, park)
+  proof marks_keep_kind(checked.problems, :outside_park)
   var writer = Writer.new(file[..file.size - text.size], text)
   var entries = List<Problem>(), repairs = Repairs {}, raised = Set<Doubt>()
   for geometry in checked.flawed {

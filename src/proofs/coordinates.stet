@@ -98,13 +98,6 @@ proof fn misnested_shape_is_unsound(coordinates: Value, shape: Shape, depth: Int
   }
 }
 
-proof fn backward_marks(problems: [Problem]) {
-  claim problems.any(problem => problem.kind is :backward_ring)
-    == marks_in(problems).any(mark => mark.kind is :backward_ring)
-
-  if problems.size > 0 { backward_marks(problems[..problems.size - 1]) }
-}
-
 proof fn only_direction_is_backward(positions: [Value], park: Bounds?) {
   claim not place_marks(positions, park).any(mark => mark.kind is :backward_ring)
 

@@ -33,10 +33,12 @@ proof fn ring_repairs_are_harmless(
     written[i].is_changed() or is_faithful(written[i], mended[i], park)
   }
 
+  claim hides_no_misorder(written, mended, park)
   claim is_settled(mended, true, park)
   claim if is_settled(swapped, true, park) { identical(mended, swapped) }
 
   reversing_settles(closed, mended, park)
+  reversing_enlarges_no_hole(closed, mended, park)
   prove if is_settled(swapped, true, park) { identical(closed, swapped) }
 }
 
@@ -67,6 +69,25 @@ proof fn reversing_settles(before: [Chain], after: [Chain], park: Bounds?) {
   }
 }
 
+proof fn reversing_enlarges_no_hole(before: [Chain], after: [Chain], park: Bounds?) {
+  require before.size == after.size
+  require every ring in before { not is_due_swapping(ring, park) }
+  require every i in 0..before.size {
+    is_reversing(before[i], after[i], is_due_reversing(before, i, park))
+  }
+
+  claim if has_larger_hole(after, park) { has_larger_hole(before, park) }
+
+  prove every i in 0..before.size {
+    area = area_if_judged(after[i].positions, park)
+    area is none or area == area_if_judged(before[i].positions, park)
+  } by {
+    if is_due_reversing(before, i, park) {
+      reversed_ring_is_right(before[i], after[i], role_at(i), park)
+    }
+  }
+}
+
 proof fn reversed_ring_is_right(before: Chain, after: Chain, role: Role, park: Bounds?) {
   require is_reversing(before, after, true), not is_due_swapping(before, park)
   require is_called_backward(before.positions, role, park), not is_called_unclosed(before.positions)
@@ -74,6 +95,9 @@ proof fn reversed_ring_is_right(before: Chain, after: Chain, role: Role, park: B
   claim not is_due_swapping(after, park)
   claim not is_called_unclosed(after.positions)
   claim not is_called_backward(after.positions, role, park)
+  claim if area_if_judged(after.positions, park) is some(area) {
+    area_if_judged(before.positions, park) == area
+  }
 
   points_are_reversed(before.positions, after.positions, park)
   reversing_turns_it_around(points_of(before.positions, park), points_of(after.positions, park))
