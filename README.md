@@ -173,12 +173,16 @@ hold for every map and every park, in a run that doesn't crash.
 - **The extent's width.** It has no margin either. A map that fits in half the globe, or has
   positions at both -180 and 180, gets the narrowest box that holds it, and no other map's box
   crosses the antimeridian. All of this relies on finding the longitudes that each line and ring
-  passes over, which is only tested. An edge that gets `unsplit-crossing` counts only by its ends, so
-  the box may leave out the rest of it, as with a mask of the world.
+  passes over, which is only tested, as is recognizing a mask of the world. Any other edge that gets
+  `unsplit-crossing` counts only by its ends, so the box may leave out the rest of it.
 - **Repairs.** Swapping back, closing and reversing each do just what NOTES.md says to the positions
   that they're given. A geometry whose swaps are in doubt is left alone. In any other, no position is
   lost, no number is altered, each change is recorded, and repairing those positions again would
-  change nothing.
+  change nothing. No polygon ends up with a reversed ring and a hole that's judged larger than its
+  outer ring.
+- **Doubts.** Each geometry that a repair takes up has its weak swaps put in doubt if the map gets
+  `outside-park` or the bounds overlap, and all its swaps if a doubtful `crs` was found. Finding one is
+  only tested.
 - **Files.** Only `--repair` writes a file: once, under the name COPY, with the repair's bytes. It
   uses std's `save_new`, which refuses a name that's taken. (On some shared folders, that could still
   replace a file that another program creates at the same moment.) A repair succeeds only if the copy
@@ -198,6 +202,7 @@ These are only tested:
   writing the copy's text, listing and counting the changes, and leaving no copy after a failure. So
   it's only tested that every other byte is kept, and that a copy that's read back needs no more
   repair.
+- The notes on doubtful swaps, and that such a swap reaches the copy's text as it was, and so fails it.
 - That no file crashes it. No index or arithmetic in this project's code can fail, apart from counts
   that would have to pass 2^63. But a few assumptions, such as that an offset is within the file,
   are checked at run time by a `panic`, and no proof covers the libraries, memory or the stack.
