@@ -8,7 +8,8 @@ fn note_words(stderr: Str) -> List<Text> {
     .map(line => ["widen", "crs", "overlap"].filter(word => line.contains(word)).join(" "))
 }
 
-test "a trail in doubt is left alone, and the copy is kept though it fails" with scenarios {
+test "one stray position stops every weak swap, and the copy is kept though it fails"
+    with scenarios {
   map = """
     \{"type":"FeatureCollection","features":[
     \{"type":"Feature","properties":\{"name":"Towpath"},"geometry":\{"type":"LineString","coordinates":[[51.5,-0.1],[51.55,-0.1],[51.7,-0.1]]}},

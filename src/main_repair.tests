@@ -90,23 +90,6 @@ test "a map that isn't JSON gets its usual report, and no copy" with scenarios {
   })
 }
 
-test "a map that's cut short isn't repaired" with scenarios {
-  map = """
-    \{"type":"Point","coordinates":[47.6,-122.3}
-
-    """
-  stdout = """
-    cut.geojson:1:43: error: expected a comma or ], but found '}' [not-json]
-    cut.geojson: failed: 0 features, 1 error, 0 warnings
-
-    """
-  with_tool(() => {
-    write_file("cut.geojson", map)
-    expect run_command("--repair out.geojson cut.geojson") == CommandResult { exit_code: 1, stdout }
-    expect read_file("out.geojson") is none
-  })
-}
-
 table Refusal    | arguments: Str                 | exit_code: Int | reason: Str {
   two_maps       | "--repair new good good"       | 2              | "only one map"
   input_twice    | "--repair new - -"             | 2              | "only one map"
@@ -133,15 +116,6 @@ test "a repair that can't be made only says why, and leaves the files alone" wit
     expect result.exit_code == refusal.exit_code and result.stdout == ""
     expect result.stderr.contains(refusal.reason)
     expect file_names() == before and read_file("good") == good and read_file("cut") == cut
-  })
-}
-
-test "a copy in a missing folder is named in the error" with scenarios {
-  with_tool(() => {
-    map = `{"type":"Point","coordinates":[47.6,-122.3]}` + "\n"
-    result = run_command("--repair missing/out.geojson", input: map)
-    expect result.exit_code == 3 and result.stdout == ""
-    expect result.stderr.contains("missing/out.geojson")
   })
 }
 

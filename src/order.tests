@@ -12,7 +12,7 @@ test "a position that's possible as it's written isn't called swapped" {
   expect kinds(point(each("51.5, -0.1", "-0.1, 51.5", "180, 90", "-180, -90", "0, 0, 8848"))) == []
 }
 
-test "nor is one that reversing wouldn't mend" {
+test "an impossible position isn't called swapped if reversing wouldn't mend it" {
   numbers = each("120, 95", "181, 0", "0, -181", "500000, 4649776", "1e999, 0")
   expect kinds(point(numbers)) == [:out_of_range]
 }
@@ -42,7 +42,7 @@ test "a point that fits the park only when reversed is swapped" {
   expect kinds(point(each("2.3, 48.9", "48.9, 2.3", "0.100001, 51.5")), london) == [:outside_park]
 }
 
-test "a point that fits both ways round isn't" {
+test "a point that fits the park both ways round isn't swapped" {
   expect kinds(point(each("31, 30", "30, 31")), park("29,29,32,32")) == []
 }
 

@@ -304,7 +304,7 @@ test "no ring is reversed in a polygon whose hole is larger, whichever way the t
   )
 }
 
-test "that's judged once the rings are closed, and holds even if one is left open" {
+test "a hole and its outer ring are compared after closing, even if one is left open" {
   expect_repair(
     "Polygon",
     "[[[0,0],[0,1],[1,1]], [[0,0],[2,2],[0,2]]]",

@@ -1,5 +1,5 @@
-// A slow model of --repair, written from the ticket's words. It works in whole degrees, and shares
-// no code with the check or the repair.
+// A slow model of --repair, by the rules in README.md and NOTES.md. It works in whole degrees, and
+// shares no code with the check or the repair.
 import random { Rng }
 import ./bounds { Bounds }
 import ./repair { repair }

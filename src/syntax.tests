@@ -45,6 +45,7 @@ test "a mistake is reported where it is" {
   expect outcome("") == "0: expected a value, but found the end of the file"
   expect outcome("[1,]") == "3: expected a value, but found ']'"
   expect outcome("[1 2]") == "3: expected a comma or ], but found '2'"
+  expect outcome("[1,2}") == "4: expected a comma or ], but found '}'"
   expect outcome("[01]") == "2: expected a comma or ], but found '1'"
   expect outcome("[1.]") == "3: expected a digit, but found ']'"
   expect outcome("[NaN]") == "1: expected a value, but found 'N'"
