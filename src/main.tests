@@ -68,6 +68,65 @@ test "each planted mistake is printed, and only an error gives exit code 1" (pla
   })
 }
 
+test "mistakes in types, members and nesting are each named, with their feature" with scenarios {
+  map = """
+    \{"type":"FeatureCollection","features":[
+    \{"type":"Feature","id":7,"properties":\{"name":"Bench"},"geometry":\{"type":"point","coordinates":[-122.3,47.6]}},
+    \{"type":"Feature","geometry":null},
+    \{"type":"Feature","id":null,"coordinates":[],"properties":\{"name":"Gate"},"geometry":\{"type":"Point","coordinates":[-122.3,47.6]}},
+    \{"type":"Feature","id":"a","id":"b","properties":\{"name":"Pond"},"geometry":\{"type":"Polygon","coordinates":[[-122.3,47.6],[-122.29,47.6],[-122.29,47.61],[-122.3,47.6]]}}
+    ]}
+
+    """
+  stdout = """
+    members.geojson:2:75: error: feature 1 "Bench" (id 7): "point" must be written "Point" [wrong-type]
+        at features[0].geometry.type
+    members.geojson:3:1: error: feature 2: this object has no "properties" [missing-member]
+        at features[1]
+    members.geojson:4:24: error: feature 3 "Gate": "id" must be a string or a number, but this is null [wrong-value]
+        at features[2].id
+    members.geojson:4:29: error: feature 3 "Gate": a Feature can't have "coordinates" [forbidden-member]
+        at features[2].coordinates
+    members.geojson:5:28: error: feature 4 "Pond" (id "b"): "id" is repeated, and only the last is checked [repeated-member]
+        at features[3].id
+    members.geojson:5:109: error: feature 4 "Pond" (id "b"): these arrays are nested 2 deep, but this type needs [[[x, y], …], …] [wrong-nesting]
+        at features[3].geometry.coordinates
+    members.geojson: failed: 4 features, 6 errors, 0 warnings
+
+    """
+  with_tool(() => {
+    write_file("members.geojson", map)
+    expect run_command("members.geojson") == CommandResult { exit_code: 1, stdout }
+  })
+}
+
+test "bad bboxes, long positions and nested collections are each named" with scenarios {
+  map = """
+    \{"type":"FeatureCollection","features":[
+    \{"type":"Feature","bbox":[-122.31,47.6,-122.3,47.61],"properties":\{"name":"Trail"},"geometry":\{"type":"LineString","coordinates":[[-122.31,47.6],[-122.3,47.62,40,1]]}},
+    \{"type":"Feature","bbox":[-122.3,47.61,-122.3,47.6],"properties":\{"name":"Bench"},"geometry":\{"type":"Point","coordinates":[-122.3,47.6]}},
+    \{"type":"Feature","properties":null,"geometry":\{"type":"GeometryCollection","geometries":[\{"type":"GeometryCollection","geometries":[]}]}}
+    ]}
+
+    """
+  stdout = """
+    boxes.geojson:2:26: warning: feature 1 "Trail": the bbox leaves out 1 position that it should cover [bbox-too-small]
+        at features[0].bbox
+    boxes.geojson:2:146: warning: feature 1 "Trail": a position should have at most 3 numbers, but this has 4 [long-position]
+        at features[0].geometry.coordinates[1]
+    boxes.geojson:3:26: error: feature 2 "Bench": a bbox must not have its south above its north [bad-bbox]
+        at features[1].bbox
+    boxes.geojson:4:99: warning: feature 3: a GeometryCollection shouldn't be inside another [nested-collection]
+        at features[2].geometry.geometries[0].type
+    boxes.geojson: failed: 3 features, 1 error, 3 warnings
+
+    """
+  with_tool(() => {
+    write_file("boxes.geojson", map)
+    expect run_command("boxes.geojson") == CommandResult { exit_code: 1, stdout }
+  })
+}
+
 test "a byte order mark is only a warning" with scenarios {
   with_tool(() => {
     write_file("marked", "\u{feff}{good}")

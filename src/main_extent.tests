@@ -109,6 +109,27 @@ test "an extent is rounded, and ignores bboxes and foreign members" with scenari
   })
 }
 
+test "bounds that cover over half the globe get their note, and don't widen the extent"
+    with scenarios {
+  map = """
+    \{"type":"FeatureCollection","features":[
+    \{"type":"Feature","properties":\{"name":"Ridge trail"},"geometry":\{"type":"MultiLineString","coordinates":[[[179.9,-16.8],[180,-16.79]],[[-180,-16.79],[-179.95,-16.78]]]}}
+    ]}
+
+    """
+  stdout = """
+    ridge.geojson: extent: 179.9,-16.8,-179.95,-16.78
+    ridge.geojson: passed: 1 feature, 0 errors, 0 warnings
+
+    """
+  with_tool(() => {
+    write_file("ridge.geojson", map)
+    result = run_command("--bounds 179.8,-17,170,-16.6 --extent ridge.geojson")
+    expect result.exit_code == 0 and result.stdout == stdout
+    expect result.stderr.contains("over half the globe")
+  })
+}
+
 test "a mask of the world gets every longitude, and a reef that isn't split doesn't"
     with scenarios {
   mask = """

@@ -8,6 +8,30 @@ fn note_words(stderr: Str) -> List<Text> {
     .map(line => ["widen", "crs", "overlap"].filter(word => line.contains(word)).join(" "))
 }
 
+test "a trail with a position that isn't surely right is left alone, with no note" with scenarios {
+  map = """
+    \{"type":"FeatureCollection","features":[
+    \{"type":"Feature","properties":\{"name":"Old trail"},"geometry":\{"type":"LineString","coordinates":[[47.6,-122.3],[47.61,-12.23]]}},
+    \{"type":"Feature","properties":\{"name":"New trail"},"geometry":\{"type":"LineString","coordinates":[[47.6,-122.3],[-122.31,47.61]]}}
+    ]}
+
+    """
+  stdout = """
+    trails.geojson:3:100: repaired: feature 2 "New trail": 1 position swapped back [swapped]
+        at features[1].geometry.coordinates[0]
+    trails.geojson: repaired: 1 position swapped back, 0 rings closed, 0 rings reversed
+    fixed.geojson:2:100: error: feature 1 "Old trail": [47.6, -122.3] looks swapped: its latitude is impossible, and longitude goes first [swapped]
+        at features[0].geometry.coordinates[0]
+    fixed.geojson: failed: 2 features, 1 error, 0 warnings
+
+    """
+  with_tool(() => {
+    write_file("trails.geojson", map)
+    expect run_command("--repair fixed.geojson trails.geojson")
+      == CommandResult { exit_code: 1, stdout }
+  })
+}
+
 test "one stray position stops every weak swap, and the copy is kept though it fails"
     with scenarios {
   map = """
@@ -159,6 +183,35 @@ test "a trail isn't bent in a park whose longitudes and latitudes overlap" with 
     result = run_command("--bounds 30.5,30.51,30.53,30.55 --repair fixed.geojson egypt.geojson")
     expect result.exit_code == 1 and result.stdout == stdout
     expect note_words(result.stderr) == ["overlap"] and read_file("fixed.geojson") == map
+  })
+}
+
+test "a geometry with no swap is repaired, whatever is in doubt" with scenarios {
+  map = """
+    \{"type":"FeatureCollection","crs":\{},"features":[
+    \{"type":"Feature","properties":\{"name":"Posts"},"geometry":\{"type":"MultiPoint","coordinates":[[25,10],[50,50]]}},
+    \{"type":"Feature","properties":\{"name":"Bed"},"geometry":\{"type":"Polygon","coordinates":[[[1,6],[2,6],[2,7]]]}}
+    ]}
+
+    """
+  stdout = """
+    posts.geojson:3:104: repaired: feature 2 "Bed": ring closed [unclosed-ring]
+        at features[1].geometry.coordinates[0][2]
+    posts.geojson: repaired: 0 positions swapped back, 1 ring closed, 0 rings reversed
+    fixed.geojson:1:29: warning: "crs" is obsolete, and coordinates are always WGS 84 longitude and latitude [obsolete-crs]
+        at crs
+    fixed.geojson:2:96: error: feature 1 "Posts": [25, 10] looks swapped: it's in the park only when reversed, and longitude goes first [swapped]
+        at features[0].geometry.coordinates[0]
+    fixed.geojson:2:104: warning: feature 1 "Posts": [50, 50] is outside the park's bounds [outside-park]
+        at features[0].geometry.coordinates[1]
+    fixed.geojson: failed: 2 features, 1 error, 2 warnings
+
+    """
+  with_tool(() => {
+    write_file("posts.geojson", map)
+    result = run_command("--bounds 0,5,20,30 --repair fixed.geojson posts.geojson")
+    expect result.exit_code == 1 and result.stdout == stdout
+    expect note_words(result.stderr) == ["widen", "crs", "overlap"]
   })
 }
 

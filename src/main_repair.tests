@@ -83,6 +83,53 @@ test "rings that can't be closed are reported in the copy" with scenarios {
   })
 }
 
+test "flat rings, slivers and the spelling of a ring's ends are left for the copy's report"
+    with scenarios {
+  map = """
+    \{"type":"FeatureCollection","features":[
+    \{"type":"Feature","properties":\{"name":"Hedge"},"geometry":\{"type":"Polygon","coordinates":[[[0,0],[1,1],[2,2],[0,0]],[[0,0],[9,0],[9,9],[0,0]]]}},
+    \{"type":"Feature","properties":\{"name":"Sliver"},"geometry":\{"type":"Polygon","coordinates":[[[0,0],[1,1.0000000000009],[2,2],[0,0]]]}},
+    \{"type":"Feature","properties":\{"name":"Twins"},"geometry":\{"type":"Polygon","coordinates":[[[0,0],[0,5],[5,5],[0.0,0]],[[0,0],[5,5],[0,5],[0,0]]]}}
+    ]}
+
+    """
+  stdout = """
+    beds.geojson: repaired: 0 positions swapped back, 0 rings closed, 3 rings reversed
+    fixed.geojson:2:93: warning: feature 1 "Hedge": the ring has no direction: it encloses no area, or crosses itself [flat-ring]
+        at features[0].geometry.coordinates[0]
+    fixed.geojson:3:94: warning: feature 2 "Sliver": the ring is too thin to tell which way it runs [flat-ring]
+        at features[1].geometry.coordinates[0]
+    fixed.geojson:4:114: warning: feature 3 "Twins": the ring's ends are equal, but should be written alike: [0.0, 0], [0, 0] [ring-ends-spelling]
+        at features[2].geometry.coordinates[0][3]
+    fixed.geojson: passed: 3 features, 0 errors, 3 warnings
+
+    """
+  with_tool(() => {
+    write_file("beds.geojson", map)
+    expect run_command("--repair fixed.geojson beds.geojson") == CommandResult { stdout }
+  })
+}
+
+test "a copy keeps a byte order mark and a CR LF, and columns count characters" with scenarios {
+  map = """
+    \u{feff}\{"type":"Feature","id":"c-1","properties":\{"name":"Café"},"geometry":\{"type":"Point","coordinates":[47.60,-122.3]}}\r
+
+    """
+  stdout = """
+    marked.geojson:1:100: repaired: feature 1 "Café" (id "c-1"): 1 position swapped back [swapped]
+        at geometry.coordinates
+    marked.geojson: repaired: 1 position swapped back, 0 rings closed, 0 rings reversed
+    fixed.geojson:1:1: warning: the file begins with a byte order mark, which some programs refuse [byte-order-mark]
+    fixed.geojson: passed: 1 feature, 0 errors, 1 warning
+
+    """
+  with_tool(() => {
+    write_file("marked.geojson", map)
+    expect run_command("--repair fixed.geojson marked.geojson") == CommandResult { stdout }
+    expect read_file("fixed.geojson") == map.replace("47.60,-122.3", "-122.3,47.60")
+  })
+}
+
 test "a map that isn't JSON gets its usual report, and no copy" with scenarios {
   with_tool(() => {
     expect run_command("--repair new cut") == CommandResult { exit_code: 1, stdout: cut_report }
