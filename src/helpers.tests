@@ -7,6 +7,10 @@ pub fn geometry(title: Str, coordinates: Str) -> Text {
   "\{\"type\": \"{title}\", \"coordinates\": {coordinates}}"
 }
 
+pub fn geometry_collection(members: [Text]) -> Text {
+  "\{\"type\": \"GeometryCollection\", \"geometries\": [{members.join(", ")}]}"
+}
+
 pub fn feature(shape: Str) -> Text {
   "\{\"type\": \"Feature\", \"properties\": null, \"geometry\": {shape}}"
 }
@@ -14,6 +18,9 @@ pub fn feature(shape: Str) -> Text {
 pub fn collection(features: [Text]) -> Text {
   "\{\"type\": \"FeatureCollection\", \"features\": [\n{features.join(",\n")}\n]}"
 }
+
+// Takes the edges as --bounds does.
+pub fn bounds_of(edges: Str) -> Bounds { Bounds.from_numbers(edges.split(',').list()) }
 
 pub fn kinds(map: Str, park: Bounds? = none) -> List<Kind> {
   validate(map, park).findings.map(found => found.problem.kind)

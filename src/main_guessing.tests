@@ -1,5 +1,6 @@
 // The command with --repair, on maps where a repair would be a guess.
 import server/scenarios { CommandResult, read_file, run_command, write_file }
+import ./helpers { geometry_collection }
 import ./main { with_tool }
 
 // For each line, the words in it that tell the notes on doubtful swaps apart.
@@ -223,7 +224,7 @@ test "each rule gives one note, and only if it puts a swap in doubt" with scenar
     ("[10, 25], [50, 50]", ""),
   )
   posts = `{"type": "MultiPoint", "crs": {}, "coordinates": [` + positions + "]}"
-  map = `{"type": "GeometryCollection", "geometries": [` + "{posts}, {posts}]}"
+  map = geometry_collection([posts, posts])
   with_tool(() => {
     result = run_command("--bounds 0,5,20,30 --repair new", input: map)
     expect note_words(result.stderr).join(", ") == words and read_file("new") == map

@@ -1,17 +1,13 @@
-import ./helpers { collection, feature, geometry, kinds, messages }
+import ./helpers { collection, feature, geometry, geometry_collection, kinds, messages }
 import ./validate { validate }
 
 const bench = geometry("Point", "[1, 2]")
-
-fn geometries(items: Str) -> Text {
-  "\{\"type\": \"GeometryCollection\", \"geometries\": [{items}]}"
-}
 
 test "any GeoJSON object may be the whole map" {
   expect kinds(bench) == []
   expect kinds(feature(bench)) == []
   expect kinds(collection([])) == []
-  expect kinds(collection([feature("null"), feature(geometries(bench))])) == []
+  expect kinds(collection([feature("null"), feature(geometry_collection([bench]))])) == []
   expect messages("[]") == "1: a map must be an object, but this is an array"
 }
 
@@ -27,9 +23,9 @@ test "an object must be of the sort that belongs where it is" {
   expect messages(collection(["null"])) == "1: a feature must be an object, but this is null"
   expect kinds(feature(feature(bench))) == [:wrong_type]
   expect kinds(feature("false")) == [:wrong_value]
-  expect kinds(geometries(feature(bench))) == [:wrong_type]
-  expect kinds(geometries("null")) == [:wrong_value]
-  expect kinds(geometries(geometries(bench))) == [:nested_collection]
+  expect kinds(geometry_collection([feature(bench)])) == [:wrong_type]
+  expect kinds(geometry_collection(["null"])) == [:wrong_value]
+  expect kinds(geometry_collection([geometry_collection([bench])])) == [:nested_collection]
 }
 
 test "an object with a bad type is still checked, where it's plain what was meant" {
@@ -81,7 +77,7 @@ test "a repeated member can't hide a problem" {
 
 test "the deepest map that can be read can be checked" {
   var map = geometry("Point", "[]")
-  for _ in 0..255 { map = geometries(map) }
+  for _ in 0..255 { map = geometry_collection([map]) }
   expect kinds(map) == List.filled(254, Kind.nested_collection)
 }
 

@@ -1,4 +1,4 @@
-import ./helpers { geometry, kinds, messages }
+import ./helpers { bounds_of, geometry, kinds, messages }
 
 fn point(numbers: Str) -> Text { geometry("Point", "[{numbers}]") }
 
@@ -33,30 +33,28 @@ test "a swapped ring must still be closed" {
     == [:swapped, :unclosed_ring]
 }
 
-fn park(edges: Str) -> Bounds { Bounds.from_numbers(edges.split(',').list()) }
-
 test "a point that fits the park only when reversed is swapped" {
-  london = park("-0.2,51.4,0.1,51.6")
+  london = bounds_of("-0.2,51.4,0.1,51.6")
   expect kinds(point(each("-0.1, 51.5", "-0.2, 51.4", "0.1, 51.6")), london) == []
   expect kinds(point(each("51.5, -0.1", "51.4, -0.2")), london) == [:swapped]
   expect kinds(point(each("2.3, 48.9", "48.9, 2.3", "0.100001, 51.5")), london) == [:outside_park]
 }
 
 test "a point that fits the park both ways round isn't swapped" {
-  expect kinds(point(each("31, 30", "30, 31")), park("29,29,32,32")) == []
+  expect kinds(point(each("31, 30", "30, 31")), bounds_of("29,29,32,32")) == []
 }
 
 test "a park may cross the antimeridian" {
-  fiji = park("177,-20,-178,-16")
+  fiji = bounds_of("177,-20,-178,-16")
   expect kinds(point(each("178, -17", "180, -17", "-180, -17", "-179, -17")), fiji) == []
   expect kinds(point(each("0, -17", "176, -17", "-177, -17")), fiji) == [:outside_park]
   expect kinds(point("-17, 178"), fiji) == [:swapped]
-  expect kinds(point("-180, 0"), park("170,-1,180,1")) == []
+  expect kinds(point("-180, 0"), bounds_of("170,-1,180,1")) == []
 }
 
 test "the park's evidence keeps a swapped ring from being called backward" {
   swapped = geometry("Polygon", "[[[51, 0], [51, 1], [52, 1], [51, 0]]]")
   expect kinds(swapped) == [:backward_ring]
-  expect kinds(swapped, park("0,50,2,53")) == [:swapped]
-  expect kinds(swapped, park("10,10,11,11")) == [:backward_ring, :outside_park]
+  expect kinds(swapped, bounds_of("0,50,2,53")) == [:swapped]
+  expect kinds(swapped, bounds_of("10,10,11,11")) == [:backward_ring, :outside_park]
 }

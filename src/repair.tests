@@ -1,6 +1,6 @@
-import ./helpers { collection, feature, geometry, kinds }
+import ./helpers { bounds_of, collection, feature, geometry, geometry_collection, kinds }
 
-const london = Bounds.from_numbers(["-0.2", "51.4", "0.1", "51.6"])
+const london = bounds_of("-0.2,51.4,0.1,51.6")
 
 fn repaired(map: Str, park: Bounds? = none) -> Repaired {
   repair(map, park) else panic("the map is JSON")
@@ -39,13 +39,13 @@ test "a geometry is swapped back only if each of its other positions is surely r
 }
 
 test "a position that fits the park both ways round, or neither, isn't surely right" {
-  park = Bounds.from_numbers(["0", "5", "120", "30"])
+  park = bounds_of("0,5,120,30")
   expect_repair("LineString", "[[25, 100], [1, 6]]", "[[100, 25], [1, 6]]", park)
   expect_no_repair("LineString", "[[25, 100], {each("[10, 11]", "[40, 41]")}]", park)
 }
 
 test "a weak swap in an overlapping park is left, even if the rest is surely right" {
-  park = Bounds.from_numbers(["0", "5", "20", "30"])
+  park = bounds_of("0,5,20,30")
   expect_no_repair("LineString", "[[25, 10], {each("[1, 6]", "[10, 11]", "[40, 41]")}]", park)
 }
 
@@ -54,9 +54,8 @@ test "a line that isn't an array doesn't stop the swaps in another" {
 }
 
 test "each member of a GeometryCollection is judged by itself" {
-  doubtful = geometry("MultiPoint", "[[48, -121], [1, 2]]")
-  map = `{"type": "GeometryCollection", "geometries": [`
-    + "{doubtful}, {geometry("Point", "[47, -122]")}]}"
+  unsure = geometry("MultiPoint", "[[48, -121], [1, 2]]")
+  map = geometry_collection([unsure, geometry("Point", "[47, -122]")])
   expect copy_of(map) == map.replace("47, -122", "-122, 47")
 }
 
@@ -89,7 +88,7 @@ test "a weak swap is made just if no number is both a longitude and a latitude o
   b: LatitudeStep,
 ) {
   (south, north) = (min(a, b), max(a, b))
-  park = Bounds.from_numbers(["{30 * west}", "{30 * south}", "{30 * east}", "{30 * north}"])
+  park = bounds_of("{30 * west},{30 * south},{30 * east},{30 * north}")
 
   // These run east from the west edge, and may pass from 6 to -6.
   longitudes = List.filled_by((east - west).floor_mod(13) + 1, i => (west + i + 6) % 13 - 6)

@@ -2,6 +2,7 @@
 // shares no code with the check or the repair.
 import random { Rng }
 import ./bounds { Bounds }
+import ./helpers { bounds_of }
 import ./repair { repair }
 import ./validate { validate }
 
@@ -11,9 +12,7 @@ table Park    | west: Int | south: Int | east: Int | north: Int {
   overlapping | 0         | 5          | 20        | 30
 }
 
-fn Park.bounds(self) -> Bounds {
-  Bounds.from_numbers(["{@west}", "{@south}", "{@east}", "{@north}"])
-}
+fn Park.bounds(self) -> Bounds { bounds_of("{@west},{@south},{@east},{@north}") }
 
 fn Park.has_longitude(self, x: Int) -> Bool { @west <= x <= @east }
 

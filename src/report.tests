@@ -1,4 +1,4 @@
-import ./helpers { collection, feature, geometry }
+import ./helpers { collection, feature, geometry, geometry_collection }
 import ./validate { validate }
 
 fn printed(map: Str) -> Text {
@@ -59,7 +59,7 @@ test "when one map is pasted into another, a problem still names its own feature
 }
 
 test "a feature that's in a GeometryCollection by mistake is still named" {
-  report = validate("\{\"type\": \"GeometryCollection\", \"geometries\": [{named("Pond", "7")}]}")
+  report = validate(geometry_collection([named("Pond", "7")]))
   expect report.findings.map(found => found.problem.feature) == List.filled(2, `feature 1 "Pond"`)
   expect report.feature_count == 1
 }

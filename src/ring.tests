@@ -1,4 +1,4 @@
-import ./helpers { collection, feature, geometry, kinds, messages }
+import ./helpers { collection, feature, geometry, geometry_collection, kinds, messages }
 
 fn polygon(rings: Str) -> Text { geometry("Polygon", "[{rings}]") }
 
@@ -26,8 +26,7 @@ test "ends that are equal but written differently are only a warning" {
 test "every ring is checked, wherever it is" {
   expect kinds(polygon("{outer}, {open_hole}, {open_hole}")) == [:unclosed_ring, :unclosed_ring]
   parts = geometry("MultiPolygon", "[[{outer}], [{outer}, {open_hole}]]")
-  nested = "\{\"type\": \"GeometryCollection\", \"geometries\": [{parts}]}"
-  expect kinds(collection([feature(nested)])) == [:unclosed_ring]
+  expect kinds(collection([feature(geometry_collection([parts]))])) == [:unclosed_ring]
 }
 
 test "another problem in the ring doesn't hide that it's unclosed" {

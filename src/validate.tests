@@ -1,6 +1,6 @@
 // Whole maps. Each is built with known mistakes, so the right report is known without the code.
 import tasks
-import ./helpers { collection, feature, geometry }
+import ./helpers { bounds_of, collection, feature, geometry }
 import ./planted { Mistake, Park, Plan }
 import ./problem { Kind }
 import ./repair { repair }
@@ -14,7 +14,7 @@ table Lot          | west: Str | east: Str {
   east_of_the_line | "-180"    | "-179.5"
 }
 
-const park = Bounds.from_numbers(["177", "-20", "-178", "-16"])
+const park = bounds_of("177,-20,-178,-16")
 
 type Corner = Int where 0 <= it < 4
 
@@ -71,7 +71,7 @@ test "every mistake is reported, in its own feature, and nothing else is" (
 
 fn expect_planted_report(plan: Plan) {
   map = plan.write()
-  report = validate(map.text, map.bounds.map(edges => Bounds.from_numbers(edges.split(',').list())))
+  report = validate(map.text, map.bounds.map(bounds_of))
   found = report.findings.map(finding => Mistake {
     kind: finding.problem.kind,
     feature: finding.problem.feature,
@@ -154,7 +154,7 @@ test "with any one value replaced, a map's repair keeps every byte, and is final
 
 test "in a map of any shape, a repair keeps every byte, and is final" (plan: Plan) {
   map = plan.write()
-  bounds = map.bounds.map(edges => Bounds.from_numbers(edges.split(',').list()))
+  bounds = map.bounds.map(bounds_of)
   expect_harmless_repair(map.text, bounds)
 }
 
