@@ -4,11 +4,12 @@ import ./problem { Kind }
 
 // A park has a lot on each side of a middle line. Where the longitudes could be latitudes, only the
 // park's bounds show that a position is swapped.
-pub table Park | edges: Str         | longitudes: [Str; 4]               | south: Int | hides_swaps: Bool {
-  taveuni      | "177,-20,-178,-16" | ["179.5", "180", "-180", "-179.5"] | -18        | false
-  seattle      | "-123,46,-121,49"  | ["-123", "-122", "-122", "-121.5"] | 47         | false
-  greenwich    | "-1,50,1,53"       | ["-0.5", "0", "0", "1e-7"]         | 51         | true
-  nairobi      | "36,-2,37,-1"      | ["36", "36.5", "36.5", "37.0"]     | -2         | true
+pub table Park | edges: Str         | longitudes: [Str; 4]                       | south: Int | hides_swaps: Bool {
+  taveuni      | "177,-20,-178,-16" | ["179.5", "180", "-180", "-179.5"]         | -18        | false
+  vanua_levu   | "177,-20,-178,-16" | ["177", "177.25", "177.25", "177.2500001"] | -18        | false
+  seattle      | "-123,46,-121,49"  | ["-123", "-122", "-122", "-121.5"]         | 47         | false
+  greenwich    | "-1,50,1,53"       | ["-0.5", "0", "0", "1e-7"]                 | 51         | true
+  nairobi      | "36,-2,37,-1"      | ["36", "36.5", "36.5", "37.0"]             | -2         | true
 }
 
 type Lot = west | east
@@ -18,6 +19,8 @@ type Slip = right | swapped | astray | projected
 data Spot { lot: Lot, corner: Corner, slip: Slip }
 data Line { first: Spot, second: Spot, rest: List<Spot> }
 data Ring { start: Spot, is_backward: Bool, is_unclosed: Bool }
+
+pub type Polygons { parts: List<List<Ring>> }
 
 type Shape =
   | point(Spot)
@@ -43,6 +46,16 @@ table Layout | gap: Str {
 }
 
 pub data Plan { top: Top, park: Park, knows_park: Bool, layout: Layout }
+
+// A generated plan seldom has many rings, so this one has a MultiPolygon in each feature.
+pub fn Plan.of_multi_polygons(geometries: [Polygons], park: Park, knows_park: Bool) -> Plan {
+  features = geometries.map(polygons => {
+    geometry = Geometry { shape: :polygons(polygons.parts), bbox: none }
+    Feature { geometry, bbox: none, is_named: false }
+  })
+
+  Plan { top: :features(features, none), park, knows_park, layout: :spaced }
+}
 
 // Generated plans are small. This one has every sort of line and ring, each of them as a first part
 // and as a later one.
@@ -276,7 +289,8 @@ fn Writer.position(edit self, spot: Spot, before: Spot?, path: Str) {
   }
 }
 
-// Only Taveuni crosses the antimeridian, and there the negative longitudes are the eastern ones.
+// Only Taveuni's lots cross the antimeridian, and there the negative longitudes are the eastern
+// ones.
 fn Writer.extent(self) -> Text? {
   eastward = @placed.map(place => place.0).sorted_by(x => (@park is :taveuni and x < 0.0, x))
   northward = @placed.map(place => place.1)

@@ -1,73 +1,12 @@
 // Whole maps. Each is built with known mistakes, so the right report is known without the code.
 import tasks
-import ./helpers { bounds_of, collection, feature, geometry }
-import ./planted { Mistake, Park, Plan }
-import ./problem { Kind }
+import ./helpers { bounds_of }
+import ./planted { Mistake, Park, Plan, Polygons }
 import ./repair { repair }
 import ./report { Repairs }
 import ./syntax { Value }
 
-// A rectangle's edges. All are in a park that crosses the antimeridian, and two of them touch it.
-table Lot          | west: Str | east: Str {
-  inland           | "177.25"  | "177.2500001"
-  west_of_the_line | "179.5"   | "180"
-  east_of_the_line | "-180"    | "-179.5"
-}
-
 const park = bounds_of("177,-20,-178,-16")
-
-type Corner = Int where 0 <= it < 4
-
-data Ring { lot: Lot, start: Corner, is_backward: Bool, is_unclosed: Bool, is_swapped: Bool }
-
-fn Ring.written(self, is_hole: Bool) -> Text {
-  var corners = [(@lot.west, "-18"), (@lot.east, "-18"), (@lot.east, "-17"), (@lot.west, "-17")]
-  if is_hole != @is_backward { corners.reverse() }
-  positions = List.filled_by(if @is_unclosed { 4 } else { 5 }, i => {
-    (x, y) = corners[(@start + i) % 4]
-    if @is_swapped { "[{y}, {x}]" } else { "[{x}, {y}]" }
-  })
-
-  "[{positions.join(", ")}]"
-}
-
-fn Ring.mistakes(self) -> List<Kind> {
-  var kinds = List<Kind>()
-  if @is_swapped { kinds.push(:swapped) } else if @is_backward { kinds.push(:backward_ring) }
-  if @is_unclosed { kinds.push(:unclosed_ring) }
-  kinds
-}
-
-type Polygon = List<Ring>
-
-fn multi_polygon(polygons: [Polygon]) -> Text {
-  parts = polygons.map(rings => {
-    "[{List.filled_by(rings.size, i => rings[i].written(is_hole: i > 0)).join(", ")}]"
-  })
-
-  geometry("MultiPolygon", "[{parts.join(", ")}]")
-}
-
-test "every mistake is reported, in its own feature, and nothing else is" (
-  features: List<List<Polygon>>,
-  knows_park: Bool,
-) {
-  var expected = List<(Kind, Text?, Int)>()
-  for index, polygons in features {
-    for rings in polygons {
-      for kind in rings.flat_map(ring => ring.mistakes()) {
-        expected.push((kind, "feature {index + 1}", index + 2))  // Each feature has its own line.
-      }
-    }
-  }
-
-  map = collection(features.map(polygons => feature(multi_polygon(polygons))))
-  report = validate(map, if knows_park { park } else { none })
-  expect report.findings.map(found => (found.problem.kind, found.problem.feature, found.line))
-    == expected
-  expect report.feature_count == features.size
-  expect report.passes() == expected.all(mistake => mistake.0 is :backward_ring)
-}
 
 fn expect_planted_report(plan: Plan) {
   map = plan.write()
@@ -88,6 +27,14 @@ fn expect_planted_report(plan: Plan) {
 
 test "in a map of any shape, each mistake has its feature, line, column and path" (plan: Plan) {
   expect_planted_report(plan)
+}
+
+test "among many MultiPolygons, each mistake is in its own feature, and nothing else is reported" (
+  features: List<Polygons>,
+  site: Park,
+  knows_park: Bool,
+) {
+  expect_planted_report(Plan.of_multi_polygons(features, site, knows_park))
 }
 
 test "a part of any shape is checked, however many come before it" {
