@@ -1,4 +1,6 @@
 import ./helpers { bounds_of, collection, feature, geometry, geometry_collection, kinds }
+import ./planted { Plan }
+import ./sample { odd_values, sample_park, with_one_value_replaced }
 
 const london = bounds_of("-0.2,51.4,0.1,51.6")
 
@@ -22,6 +24,27 @@ fn expect_repair(title: Str, before: Str, after: Str, park: Bounds? = none) {
 fn expect_no_repair(title: Str, coordinates: Str, park: Bounds? = none) {
   map = geometry(title, coordinates)
   expect copy_of(map, park) == map and repaired(map, park).repairs == Repairs {}
+}
+
+fn expect_harmless_repair(map: Str, park: Bounds?) {
+  first = repaired(map, park)
+  var added = List.filled(256, 0)
+  for byte in first.bytes { added[byte] += 1 }
+  for byte in map.bytes { added[byte] -= 1 }
+  expect added.min() == 0 and added['['] == first.repairs.closed
+  if first.repairs == Repairs {} { expect first.bytes == map.bytes }
+
+  second = repair(first.bytes, park) else panic("the copy is JSON")
+  expect second.bytes == first.bytes and second.repairs == Repairs {}
+}
+
+test "with any one value replaced, a map's repair keeps every byte, and is final" {
+  for map in with_one_value_replaced(odd_values) { expect_harmless_repair(map, sample_park) }
+}
+
+test "in a map of any shape, a repair keeps every byte, and is final" (plan: Plan) {
+  map = plan.write()
+  expect_harmless_repair(map.text, map.bounds.map(bounds_of))
 }
 
 test "a swap moves two numbers as they're written, and leaves the spacing" {
