@@ -7,19 +7,18 @@ import ./bounds { Bounds }
 import ./extent { Footprint }
 import ./globe { Point, degree, point_at, read_angle }
 import ./marks {
-  closure_marks, direction_marks, edge_marks, fault_of, marks_due, marks_in, marks_keep_kind,
-  part_marks, place_marks, point_of, points_due, points_of,
+  closure_marks, direction_marks, edge_marks, fault_of, is_called_backward, is_judged, marks_due,
+  marks_in, marks_keep_kind, part_marks, place_marks, point_of, points_due, points_of,
 }
 import ./order { Fault, judge }
 import ./position { Position }
 import ./problem { Kind, Problem, wrong_value }
-import ./remedies { area_if_judged, has_direction, is_called_backward }
 import ./ring { Role, closure_problem, direction_problem, sliver_problem }
 import ./structure {
   are_positions, has_shape, has_structure_error, is_line, is_polygon, is_ring, tracks_structure,
 }
 import ./syntax { Value }
-import ./winding { is_thin, unsigned_twice_area }
+import ./winding { is_thin, twice_area, unsigned_twice_area }
 
 // `depth` is how many arrays enclose each number.
 pub table Shape | depth: Int | example: Str {
@@ -65,7 +64,9 @@ pub data JudgedRing { twice_area: i128, is_backward: Bool }
 
 // What the check makes of a ring. It's none if the ring is flat, or its direction isn't judged.
 pub fn judge_ring(ring: [Value], role: Role, park: Bounds?) -> JudgedRing? {
-  claim result?.twice_area == area_if_judged(ring, park)
+  spec area = twice_area(points_of(ring, park)).abs()
+  claim (result is not none) == (is_judged(ring, park) and area != 0)
+  claim if result is some(judged) { judged.twice_area == area }
   claim (result?.is_backward == true) == is_called_backward(ring, role, park)
 
   var checker = Checker { park }
@@ -209,9 +210,9 @@ fn Checker.check_direction(
   vertices: [Vertex?],
   items: ProofOnly<[Value]>,
 ) -> Bool {
-  proved require are_read(vertices, items, @park)
+  proved require are_read(vertices, items, @park), edge_marks(items, @park).size == 0
   claim marks_in(@problems) == marks_in(old @problems) + direction_marks(offset, role, items, @park)
-  claim result == has_direction(items, @park)
+  claim result == (is_judged(items, @park) and twice_area(points_of(items, @park)) != 0)
   claim tracks_structure(old @problems, @problems, true)
 
   points = vertices.filter_map(vertex => vertex?.point)

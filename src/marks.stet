@@ -36,11 +36,8 @@ pub spec fn part_marks(part: Part, park: Bounds?) -> [Mark] {
     :points => []
     :line => edge_marks(positions, park)
     :ring(role) => closure_marks(positions)
-      + if edge_marks(positions, park).size > 0 {
-        edge_marks(positions, park)
-      } else {
-        direction_marks(part.offset, role, positions, park)
-      }
+      + edge_marks(positions, park)
+      + direction_marks(part.offset, role, positions, park)
   }
 }
 
@@ -93,18 +90,25 @@ pub spec fn closure_marks(positions: [Value]) -> [Mark] {
   mark_if(is_open, :unclosed_ring, last.offset)
 }
 
-pub spec fn is_finely_written(position: Value) -> Bool {
+spec fn is_finely_written(position: Value) -> Bool {
   numbers = numbers_of(position)
   numbers.size >= 2 and (is_finer_than_unit(numbers[0]) or is_finer_than_unit(numbers[1]))
 }
 
-// A ring has no direction while it's too short, or has a position with no point, or if rounding
-// could have turned it around.
+// A ring's direction isn't judged while it's too short, has a position with no point or an unsplit
+// crossing, or if rounding could have turned it around. A ring that's judged may still be flat.
+pub spec fn is_judged(ring: [Value], park: Bounds?) -> Bool {
+  points = points_of(ring, park)
+  is_too_thin = is_sliver(points) and ring.any(position => is_finely_written(position))
+  points.size == ring.size >= 4 and edge_marks(ring, park).size == 0 and not is_too_thin
+}
+
+pub spec fn is_called_backward(ring: [Value], role: Role, park: Bounds?) -> Bool {
+  is_judged(ring, park) and is_backward(role, points_of(ring, park))
+}
+
 pub spec fn direction_marks(offset: Size, role: Role, positions: [Value], park: Bounds?) -> [Mark] {
-  points = positions.filter_map(position => point_of(position, park))
-  is_in_doubt = is_sliver(points) and positions.any(position => is_finely_written(position))
-  has_direction = points.size == positions.size >= 4 and not is_in_doubt
-  mark_if(has_direction and is_backward(role, points), :backward_ring, offset)
+  mark_if(is_called_backward(positions, role, park), :backward_ring, offset)
 }
 
 pub proof fn marks_keep_kind(problems: [Problem], kind: Kind) {

@@ -6,12 +6,12 @@ import ./antimeridian { is_stretched }
 import ./bounds { Bounds }
 import ./coordinates { Shape, judge_ring, vertex_of }
 import ./doubt { Doubt }
+import ./marks { is_called_backward, points_of }
 import ./promises { looks_swapped }
 import ./remedies {
-  area_if_judged, has_doubted_swap, has_larger_hole, hides_no_misorder, is_called_backward,
-  is_called_unclosed, is_closing, is_doubted, is_due_closing, is_due_reversing, is_due_swapping,
-  is_exchanged, is_faithful, is_in_doubt, is_reversing, is_settled, is_swapping, looks_right,
-  points_of, role_at,
+  area_if_judged, has_doubted_swap, has_larger_hole, hides_no_misorder, is_called_unclosed,
+  is_closing, is_doubted, is_due_closing, is_due_reversing, is_due_swapping, is_exchanged,
+  is_faithful, is_in_doubt, is_reversing, is_settled, is_swapping, looks_right, role_at,
 }
 import ./ring { Role, closure_problem }
 import ./syntax { Value }

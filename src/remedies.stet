@@ -4,14 +4,13 @@ import ./anatomy { is_position, items_of }
 import ./antimeridian { is_stretched }
 import ./bounds { Bounds }
 import ./doubt { Doubt }
-import ./globe { Point }
-import ./marks { angle_at, closure_marks, direction_marks, edge_marks, is_finely_written, point_of }
+import ./marks { angle_at, closure_marks, is_called_backward, is_judged, point_of, points_of }
 import ./mend { Chain, Group }
 import ./order { has_swap_evidence, is_on_globe }
 import ./promises { looks_swapped }
 import ./ring { Role }
 import ./syntax { Value }
-import ./winding { is_sliver, twice_area }
+import ./winding { twice_area }
 
 pub spec fn looks_right(value: Value, park: Bounds?) -> Bool {
   is_position(value) and has_swap_evidence(angle_at(value, 1), angle_at(value, 0), park)
@@ -69,30 +68,14 @@ pub spec fn is_due_closing(ring: [Value], park: Bounds?) -> Bool {
     and not is_stretched(last, first)
 }
 
-pub spec fn points_of(ring: [Value], park: Bounds?) -> [Point] {
-  ring.filter_map(position => point_of(position, park))
-}
-
-pub spec fn is_called_backward(ring: [Value], role: Role, park: Bounds?) -> Bool {
-  edge_marks(ring, park).size == 0 and direction_marks(0, role, ring, park).size > 0
-}
-
 pub spec fn role_at(index: Int) -> Role {
   if index == 0 { :outer } else { :hole }
 }
 
-// Leaving aside any unsplit crossing.
-pub spec fn has_direction(ring: [Value], park: Bounds?) -> Bool {
-  points = points_of(ring, park)
-  points.size == ring.size >= 4
-    and twice_area(points) != 0
-    and not (is_sliver(points) and ring.any(position => is_finely_written(position)))
-}
-
 // Twice the area of a ring whose direction is judged, and that isn't flat.
 pub spec fn area_if_judged(ring: [Value], park: Bounds?) -> Int? {
-  if edge_marks(ring, park).size > 0 or not has_direction(ring, park) { return none }
-  twice_area(points_of(ring, park)).abs()
+  area = twice_area(points_of(ring, park)).abs()
+  if is_judged(ring, park) and area != 0 { area } else { none }
 }
 
 pub spec fn has_larger_hole(rings: [Chain], park: Bounds?) -> Bool {
