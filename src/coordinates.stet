@@ -1,23 +1,23 @@
 // Checks a geometry's "coordinates" (RFC 7946, section 3.1).
 part proofs/coordinates
 
-import ./anatomy { Part, is_position, items_of, numbers_of, part_of, parts_of_shape, rings_of }
+import ./anatomy { Part, is_position, items_of, part_of, parts_of_shape, rings_of }
 import ./antimeridian { is_stretched, stretched_edge }
 import ./bounds { Bounds }
 import ./extent { Footprint }
-import ./globe { Point, degree, point_at, read_angle }
+import ./globe { degree }
 import ./marks {
-  closure_marks, direction_marks, edge_marks, fault_of, is_called_backward, is_judged, marks_due,
-  marks_in, marks_keep_kind, part_marks, place_marks, point_of, points_due, points_of,
+  closure_marks, direction_marks, edge_marks, is_called_backward, is_judged, marks_due, marks_in,
+  marks_keep_kind, part_marks, place_marks, points_due, points_of,
 }
-import ./order { Fault, judge }
-import ./position { Position }
+import ./position { malformed_position }
 import ./problem { Kind, Problem, wrong_value }
 import ./ring { Role, closure_problem, direction_problem, sliver_problem }
 import ./structure {
   are_positions, has_shape, has_structure_error, is_line, is_polygon, is_ring, tracks_structure,
 }
 import ./syntax { Value }
+import ./vertex { Vertex, are_read, is_read, points_are_read, vertex_of }
 import ./winding { is_thin, twice_area, unsigned_twice_area }
 
 // `depth` is how many arrays enclose each number.
@@ -33,10 +33,6 @@ pub table Shape | depth: Int | example: Str {
 const min_line_positions = 2
 const min_ring_positions = 4
 
-// A position, and what's wrong with where it is. `point` is none if it's swapped or out of range,
-// so that one mistake doesn't lead to false reports about the shape.
-pub data Vertex { position: Position, fault: Fault?, point: Point? }
-
 pub data Checked { problems: List<Problem>, footprint: Footprint }
 
 type Checker { park: Bounds?, problems: List<Problem> = [], footprint: Footprint = Footprint {} }
@@ -49,15 +45,6 @@ pub fn check(coordinates: Value, shape: Shape, park: Bounds?) -> Checked {
   var checker = Checker { park }
   checker.check_shape(coordinates, shape)
   Checked { problems: checker.problems, footprint: checker.footprint }
-}
-
-// What the check makes of one position, for a repair to go by. It's none if that's malformed.
-pub fn vertex_of(value: Value, park: Bounds?) -> Vertex? {
-  from value
-  claim is_read(result, value, park)
-
-  var checker = Checker { park }
-  checker.read_vertex(value)
 }
 
 pub data JudgedRing { twice_area: i128, is_backward: Bool }
@@ -304,47 +291,14 @@ fn Checker.read_vertex(edit self, value: Value) -> Vertex? {
   claim tracks_structure(old @problems, @problems, is_position(value))
   claim @footprint.points == old @footprint.points + points_of([value], @park)
 
-  position = try @read_position(value)
-  (first, second) = (read_angle(position.numbers[0]), read_angle(position.numbers[1]))
-  fault = judge(first, second, @park)
-  point = if fault?.kind == :swapped { none } else { point_at(first, second) }
-  if point is some(placed) { @footprint.points.push(placed) }
-  Vertex { position, fault, point }
-}
-
-fn Checker.read_position(edit self, value: Value) -> Position? {
-  from value
-  claim (result is not none) == is_position(value)
-  claim if result is some(position) {
-    position.offset == value.offset and position.numbers == numbers_of(value)
-  }
-
-  claim tracks_structure(old @problems, @problems, is_position(value))
-
-  claim marks_in(@problems) == marks_in(old @problems)
-
-  items = try @read_array(value, "a position")
-  var numbers = List<Str>()
-  for item in items {
-    :number(written) = item.content else {
-      @problems.push(wrong_value(item, "a coordinate", "a number"))
-      return none
-    }
-
-    numbers.push(written)
-  }
-
-  if numbers.size < 2 {
-    @add(value.offset, :short_position, "a position needs both a longitude and a latitude")
+  vertex = vertex_of(value, @park) else {
+    @problems.push(malformed_position(value))
     return none
   }
 
-  if numbers.size > 3 {
-    message = "a position should have at most 3 numbers, but this has {numbers.size}"
-    @add(value.offset, :long_position, message)
-  }
-
-  Position { offset: value.offset, numbers }
+  if vertex.position.length_problem() is some(problem) { @problems.push(problem) }
+  if vertex.point is some(point) { @footprint.points.push(point) }
+  vertex
 }
 
 fn Checker.read_array(edit self, value: Value, subject: Str) -> [Value]? {

@@ -4,7 +4,7 @@ part proofs/mend
 import ./anatomy { items_of }
 import ./antimeridian { is_stretched }
 import ./bounds { Bounds }
-import ./coordinates { Shape, judge_ring, vertex_of }
+import ./coordinates { Shape, judge_ring }
 import ./doubt { Doubt }
 import ./marks { is_called_backward, points_of }
 import ./promises { looks_swapped }
@@ -15,6 +15,7 @@ import ./remedies {
 }
 import ./ring { Role, closure_problem }
 import ./syntax { Value }
+import ./vertex { vertex_of }
 import ./winding { is_reverse, reversing_turns_it_around }
 
 // The positions of a point, a line or a ring, and what has been done to them. A position or a

@@ -1,33 +1,6 @@
 // Lemmas for coordinates.stet's claims.
 part of coordinates
 
-spec fn is_read(vertex: Vertex?, value: Value, park: Bounds?) -> Bool {
-  (vertex is not none) == is_position(value)
-    and vertex?.fault == fault_of(value, park)
-    and vertex?.point == point_of(value, park)
-    and if vertex is some(found) {
-      found.position.offset == value.offset and found.position.numbers == numbers_of(value)
-    } else {
-      true
-    }
-}
-
-spec fn are_read(vertices: [Vertex?], values: [Value], park: Bounds?) -> Bool {
-  vertices.size == values.size
-    and every i in 0..values.size { is_read(vertices[i], values[i], park) }
-}
-
-proof fn points_are_read(vertices: [Vertex?], values: [Value], park: Bounds?) {
-  require are_read(vertices, values, park)
-
-  claim vertices.filter_map(vertex => vertex?.point)
-    == values.filter_map(value => point_of(value, park))
-
-  if values.size > 0 {
-    points_are_read(vertices[..values.size - 1], values[..values.size - 1], park)
-  }
-}
-
 // Whether this many arrays enclose each number, and there's nothing else.
 spec fn has_depth(value: Value, depth: Int) -> Bool {
   decreases max(depth, 0)
