@@ -23,6 +23,16 @@ pub fn is_stretched(a: Point, b: Point) -> Bool {
   (a.longitude - b.longitude).abs() > 180 * degree
 }
 
+pub fn has_stretched_edge(path: [Point]) -> Bool {
+  claim result == any i in 1..path.size { is_stretched(path[i - 1], path[i]) }
+
+  for i in 1..path.size {
+    if is_stretched(path[i - 1], path[i]) { return true }
+  }
+
+  false
+}
+
 pub fn stretched_edge(start: Position, end: Position) -> Problem {
   edge = "the edge from {start.text()} to {end.text()}"
   message = "{edge} goes the long way around the globe: to cross the antimeridian, split it there"

@@ -7,18 +7,16 @@ import ./bounds { Bounds }
 import ./extent { Footprint }
 import ./globe { degree }
 import ./marks {
-  closure_marks, direction_marks, edge_marks, is_called_backward, is_judged, marks_due, marks_in,
-  marks_keep_kind, part_marks, place_marks, points_due, points_of,
+  closure_marks, edge_marks, marks_due, marks_in, part_marks, place_marks, points_due, points_of,
 }
 import ./position { malformed_position }
 import ./problem { Kind, Problem, wrong_value }
-import ./ring { Role, closure_problem, direction_problem, sliver_problem }
+import ./ring { Role, closure_problem, direction_of, direction_problem, min_ring_positions }
 import ./structure {
   are_positions, has_shape, has_structure_error, is_line, is_polygon, is_ring, tracks_structure,
 }
 import ./syntax { Value }
-import ./vertex { Vertex, are_read, is_read, points_are_read, vertex_of }
-import ./winding { is_thin, twice_area, unsigned_twice_area }
+import ./vertex { Vertex, are_read, is_read, vertex_of }
 
 // `depth` is how many arrays enclose each number.
 pub table Shape | depth: Int | example: Str {
@@ -31,7 +29,6 @@ pub table Shape | depth: Int | example: Str {
 }
 
 const min_line_positions = 2
-const min_ring_positions = 4
 
 pub data Checked { problems: List<Problem>, footprint: Footprint }
 
@@ -45,28 +42,6 @@ pub fn check(coordinates: Value, shape: Shape, park: Bounds?) -> Checked {
   var checker = Checker { park }
   checker.check_shape(coordinates, shape)
   Checked { problems: checker.problems, footprint: checker.footprint }
-}
-
-pub data JudgedRing { twice_area: i128, is_backward: Bool }
-
-// What the check makes of a ring. It's none if the ring is flat, or its direction isn't judged.
-pub fn judge_ring(ring: [Value], role: Role, park: Bounds?) -> JudgedRing? {
-  spec area = twice_area(points_of(ring, park)).abs()
-  claim (result is not none) == (is_judged(ring, park) and area != 0)
-  claim if result is some(judged) { judged.twice_area == area }
-  claim (result?.is_backward == true) == is_called_backward(ring, role, park)
-
-  var checker = Checker { park }
-  vertices = checker.check_positions(ring)
-  if not checker.check_edges(vertices, proof_only(ring)) { return none }
-  if not checker.check_direction(0, role, vertices, proof_only(ring)) { return none }
-  proof marks_keep_kind(checker.problems, :backward_ring)
-  proof only_direction_is_backward(ring, park)
-  proof points_are_read(vertices, ring, park)
-  JudgedRing {
-    twice_area: unsigned_twice_area(vertices.filter_map(vertex => vertex?.point)),
-    is_backward: checker.problems.any(problem => problem.kind is :backward_ring),
-  }
 }
 
 fn Checker.check_shape(edit self, coordinates: Value, shape: Shape) {
@@ -131,7 +106,7 @@ fn Checker.check_line(edit self, line: Value) {
 
   items = @read_array(line, "a line") else return
   @check_length(line, "a line", items.size, min_line_positions)
-  _ = @check_edges(@check_positions(items), proof_only(items))
+  @check_edges(@check_positions(items), proof_only(items))
 }
 
 fn Checker.check_polygon(edit self, polygon: Value) {
@@ -165,10 +140,9 @@ fn Checker.check_ring(edit self, ring: Value, role: Role) {
   // A mask's long edges are unsplit crossings, which add nothing to the footprint themselves.
   if is_world_mask(vertices) { @footprint.add_every_longitude() }
 
-  // Stretched around the globe, a ring runs the opposite way to the one that its author meant.
-  if @check_edges(vertices, proof_only(items)) {
-    _ = @check_direction(ring.offset, role, vertices, proof_only(items))
-  }
+  @check_edges(vertices, proof_only(items))
+  direction = direction_of(vertices, role, proof_only(items), proof_only(@park))
+  if direction_problem(ring.offset, role, direction) is some(problem) { @problems.push(problem) }
 }
 
 fn is_world_mask(ring: [Vertex?]) -> Bool {
@@ -189,59 +163,24 @@ fn Checker.check_closure(edit self, vertices: [Vertex?], items: ProofOnly<[Value
   }
 }
 
-// Returns false if the ring has no direction.
-fn Checker.check_direction(
-  edit self,
-  offset: Size,
-  role: Role,
-  vertices: [Vertex?],
-  items: ProofOnly<[Value]>,
-) -> Bool {
-  proved require are_read(vertices, items, @park), edge_marks(items, @park).size == 0
-  claim marks_in(@problems) == marks_in(old @problems) + direction_marks(offset, role, items, @park)
-  claim result == (is_judged(items, @park) and twice_area(points_of(items, @park)) != 0)
-  claim tracks_structure(old @problems, @problems, true)
-
-  points = vertices.filter_map(vertex => vertex?.point)
-  proof points_are_read(vertices, items, @park)
-  if points.size < vertices.size or points.size < min_ring_positions { return false }
-  if is_thin(points)
-      and vertices.any(vertex => vertex is some(found) and found.position.is_rounded()) {
-    @problems.push(sliver_problem(offset))
-    return false
-  }
-
-  problem = direction_problem(offset, role, points) else return true
-  is_flat = problem.kind is :flat_ring
-  @problems.push(problem)
-  not is_flat
-}
-
-// Returns false if any edge is stretched around the globe.
-fn Checker.check_edges(edit self, vertices: [Vertex?], items: ProofOnly<[Value]>) -> Bool {
+fn Checker.check_edges(edit self, vertices: [Vertex?], items: ProofOnly<[Value]>) {
   proved require are_read(vertices, items, @park)
   claim marks_in(@problems) == marks_in(old @problems) + edge_marks(items, @park)
-  claim result == (edge_marks(items, @park).size == 0)
   claim tracks_structure(old @problems, @problems, true)
 
-  var is_sound = true
   for i in 1..vertices.size {
     invariant marks_in(@problems)
       == marks_in(old @problems) + edge_marks(items[..min(i, items.size)], @park)
-    invariant is_sound == (edge_marks(items[..min(i, items.size)], @park).size == 0)
     invariant tracks_structure(old @problems, @problems, true)
 
     (some(start), some(end)) = (vertices[i - 1], vertices[i]) else continue
     (some(a), some(b)) = (start.point, end.point) else continue
     if is_stretched(a, b) {
       @problems.push(stretched_edge(start.position, end.position))
-      is_sound = false
     } else {
       @footprint.add_edge(a, b)
     }
   }
-
-  is_sound
 }
 
 fn Checker.check_length(edit self, value: Value, subject: Str, count: Int, minimum: Int) {

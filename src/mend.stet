@@ -4,7 +4,7 @@ part proofs/mend
 import ./anatomy { items_of }
 import ./antimeridian { is_stretched }
 import ./bounds { Bounds }
-import ./coordinates { Shape, judge_ring }
+import ./coordinates { Shape }
 import ./doubt { Doubt }
 import ./marks { is_called_backward, points_of }
 import ./promises { looks_swapped }
@@ -13,7 +13,7 @@ import ./remedies {
   is_closing, is_doubted, is_due_closing, is_due_reversing, is_due_swapping, is_exchanged,
   is_faithful, is_in_doubt, is_reversing, is_settled, is_swapping, looks_right, role_at,
 }
-import ./ring { Role, closure_problem }
+import ./ring { Direction, Role, closure_problem, direction_of }
 import ./syntax { Value }
 import ./vertex { vertex_of }
 import ./winding { is_reverse, reversing_turns_it_around }
@@ -200,20 +200,30 @@ fn reverse_rings(edit rings: Group, park: Bounds?) {
     is_reversing((old rings)[i], rings[i], is_due_reversing(old rings, i, park))
   }
 
-  judged = List.filled_by(rings.size, i => {
+  directions = List.filled_by(rings.size, i => {
     judge_ring(rings[i].positions, if i == 0 { :outer } else { :hole }, park)
   })
 
   // The rings were probably listed in the wrong order, and reversing them would hide that.
-  if judged.first() is some(some(outer))
-      and judged.any(ring => ring is some(hole) and hole.twice_area > outer.twice_area) {
-    return
-  }
+  if is_any_hole_larger(directions) { return }
 
   for i, edit ring in rings {
-    if judged[i]?.is_backward == true and not is_open(ring.positions) {
+    if directions[i] is :backward(_) and not is_open(ring.positions) {
       ring.positions.reverse()
       ring.was_reversed = true
     }
   }
+}
+
+fn judge_ring(ring: [Value], role: Role, park: Bounds?) -> Direction {
+  claim result.twice_area() == area_if_judged(ring, park)
+  claim (result is :backward(_)) == is_called_backward(ring, role, park)
+
+  vertices = ring.map(position => vertex_of(position, park))
+  direction_of(vertices, role, proof_only(ring), proof_only(park))
+}
+
+fn is_any_hole_larger(rings: [Direction]) -> Bool {
+  outer = rings.first()?.twice_area() else return false
+  rings[1..].any(hole => hole.twice_area() is some(area) and area > outer)
 }

@@ -1,9 +1,17 @@
-// The rules for a polygon's rings (RFC 7946, section 3.1.6).
+// The rules for a polygon's rings (RFC 7946, section 3.1.6). The check and the repair both go by
+// these.
+import ./antimeridian { has_stretched_edge }
+import ./bounds { Bounds }
 import ./globe { Point }
+import ./marks { is_called_backward, is_judged, points_of }
 import ./number { have_same_value, is_same_value }
 import ./position { Position }
 import ./problem { Problem }
-import ./winding { twice_area, winding_of }
+import ./syntax { Value }
+import ./vertex { Vertex, are_read, points_are_read }
+import ./winding { measure, twice_area }
+
+pub const min_ring_positions = 4
 
 // A polygon's first ring is its outer one, and the rest are holes.
 pub type Role = outer | hole
@@ -45,29 +53,76 @@ fn is_same_position(a: Position, b: Position) -> Bool {
   true
 }
 
-// `offset` is where the ring begins.
-pub fn direction_problem(offset: Size, role: Role, points: [Point]) -> Problem? {
-  claim (result is some(found) and found.kind is :backward_ring) == is_backward(role, points)
-  claim if result is some(found) { found.kind.severity is :warning }
+// How a ring runs, given its role.
+pub type Direction =
+  | unjudged  // Another of the ring's problems is in the way.
+  | too_thin  // Rounding could have turned it around.
+  | flat
+  | forward(twice_area: i128)
+  | backward(twice_area: i128)
 
-  match (role, winding_of(points)) {
-    (:outer, :counterclockwise) | (:hole, :clockwise) => none
-    (:outer, :clockwise) => {
-      message = "the outer ring runs clockwise, but should run counterclockwise"
-      Problem { offset, kind: :backward_ring, message }
-    }
-    (:hole, :counterclockwise) => {
-      message = "this hole runs counterclockwise, but should run clockwise"
-      Problem { offset, kind: :backward_ring, message }
-    }
-    (_, :flat) => {
-      message = "the ring has no direction: it encloses no area, or crosses itself"
-      Problem { offset, kind: :flat_ring, message }
-    }
+// It's positive, whichever way the ring runs.
+pub fn Direction.twice_area(self) -> i128? {
+  match self {
+    :forward(area) | :backward(area) => area
+    :unjudged | :too_thin | :flat => none
   }
 }
 
-// For a ring that rounding could have turned around.
-pub fn sliver_problem(offset: Size) -> Problem {
-  Problem { offset, kind: :flat_ring, message: "the ring is too thin to tell which way it runs" }
+// `items` and `park` are what the vertices were read from.
+pub fn direction_of(
+  ring: [Vertex?],
+  role: Role,
+  items: ProofOnly<[Value]>,
+  park: ProofOnly<Bounds?>,
+) -> Direction {
+  proved require are_read(ring, items, park)
+  claim (result is :unjudged | :too_thin) == not is_judged(items, park)
+  claim (result is :backward(_)) == is_called_backward(items, role, park)
+  claim if is_judged(items, park) {
+    area = twice_area(points_of(items, park)).abs()
+    if area == 0 { result is :flat } else { result.twice_area() == area }
+  }
+
+  points = ring.filter_map(vertex => vertex?.point)
+  proof points_are_read(ring, items, park)
+  if points.size < ring.size or points.size < min_ring_positions { return :unjudged }
+
+  // Stretched around the globe, a ring runs the opposite way to the one that its author meant.
+  if has_stretched_edge(points) { return :unjudged }
+
+  measures = measure(points)
+  if measures.is_thin and ring.any(vertex => vertex?.position.is_rounded() == true) {
+    return :too_thin
+  }
+
+  if measures.twice_area == 0 { return :flat }
+  area = measures.unsigned_twice_area()
+  if (measures.twice_area > 0) == (role is :outer) { :forward(area) } else { :backward(area) }
+}
+
+// `offset` is where the ring begins.
+pub fn direction_problem(offset: Size, role: Role, direction: Direction) -> Problem? {
+  claim (result is some(found) and found.kind is :backward_ring) == (direction is :backward(_))
+  claim if result is some(found) { found.kind.severity is :warning }
+
+  match direction {
+    :unjudged | :forward(_) => none
+    :too_thin => {
+      message = "the ring is too thin to tell which way it runs"
+      Problem { offset, kind: :flat_ring, message }
+    }
+    :flat => {
+      message = "the ring has no direction: it encloses no area, or crosses itself"
+      Problem { offset, kind: :flat_ring, message }
+    }
+    :backward(_) => {
+      message = match role {
+        :outer => "the outer ring runs clockwise, but should run counterclockwise"
+        :hole => "this hole runs counterclockwise, but should run clockwise"
+      }
+
+      Problem { offset, kind: :backward_ring, message }
+    }
+  }
 }

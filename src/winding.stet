@@ -3,8 +3,6 @@ part proofs/winding
 
 import ./globe { Angle, Latitude, Point }
 
-pub type Winding = counterclockwise | clockwise | flat
-
 spec fn cross(a: Point, b: Point) -> Int { a.longitude * b.latitude - b.longitude * a.latitude }
 
 spec fn swept(path: [Point]) -> Int {
@@ -33,41 +31,14 @@ pub spec fn is_sliver(points: [Point]) -> Bool {
   twice_area(points).abs() <= path_slack(points) + edge_slack(last, points[0])
 }
 
-pub fn winding_of(points: [Point]) -> Winding {
-  claim (result is :counterclockwise) == (twice_area(points) > 0)
-  claim (result is :clockwise) == (twice_area(points) < 0)
+// `twice_area` is positive if the loop runs counterclockwise, and negative if it runs clockwise.
+pub data Measures { twice_area: i128, is_thin: Bool }
 
-  total = measure(points).twice_area
-  if total > 0 { :counterclockwise } else if total < 0 { :clockwise } else { :flat }
-}
-
-pub fn is_thin(points: [Point]) -> Bool {
-  claim result == is_sliver(points)
-
-  measures = measure(points)
-  -measures.slack <= measures.twice_area <= measures.slack
-}
-
-pub fn unsigned_twice_area(points: [Point]) -> i128 {
-  claim result == twice_area(points).abs()
-
-  total = measure(points).twice_area
-  if total >= 0 { return total }
-  i128(0).checked_sub(total) else panic("a ring has fewer than five billion points")
-}
-
-data Measures { twice_area: i128, slack: i128 } where slack >= 0
-
-fn measure(points: [Point]) -> Measures {
+pub fn measure(points: [Point]) -> Measures {
   claim result.twice_area == twice_area(points)
-  claim result.slack
-    == if points.last() is some(last) {
-      path_slack(points) + edge_slack(last, points[0])
-    } else {
-      0
-    }
+  claim result.is_thin == is_sliver(points)
 
-  var previous = points.last() else return Measures { twice_area: 0, slack: 0 }
+  var previous = points.last() else return Measures { twice_area: 0, is_thin: true }
   var total: i128 = 0, slack: i128 = 0
   for at, point in points {
     invariant previous == points[if at == 0 { points.size - 1 } else { at - 1 }]
@@ -93,7 +64,14 @@ fn measure(points: [Point]) -> Measures {
     previous = point
   }
 
-  Measures { twice_area: total, slack }
+  Measures { twice_area: total, is_thin: -slack <= total <= slack }
+}
+
+pub fn Measures.unsigned_twice_area(self) -> i128 {
+  claim result == Int(@twice_area).abs()
+
+  if @twice_area >= 0 { return @twice_area }
+  i128(0).checked_sub(@twice_area) else panic("a ring has fewer than five billion points")
 }
 
 // A place before it was rounded, in units that are some number of times finer than a Point's.

@@ -70,11 +70,3 @@ proof fn misnested_shape_is_unsound(coordinates: Value, shape: Shape, depth: Int
     }
   }
 }
-
-proof fn only_direction_is_backward(positions: [Value], park: Bounds?) {
-  claim not place_marks(positions, park).any(mark => mark.kind is :backward_ring)
-
-  if positions.size > 0 {
-    only_direction_is_backward(positions[..positions.size - 1], park)
-  }
-}
