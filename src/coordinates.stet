@@ -5,7 +5,6 @@ import ./anatomy { Part, is_position, items_of, part_of, parts_of_shape, rings_o
 import ./antimeridian { is_stretched, stretched_edge }
 import ./bounds { Bounds }
 import ./extent { Footprint }
-import ./globe { degree }
 import ./marks {
   closure_marks, edge_marks, marks_due, marks_in, part_marks, place_marks, points_due, points_of,
 }
@@ -106,7 +105,9 @@ fn Checker.check_line(edit self, line: Value) {
 
   items = @read_array(line, "a line") else return
   @check_length(line, "a line", items.size, min_line_positions)
-  @check_edges(@check_positions(items), proof_only(items))
+  vertices = @check_positions(items)
+  @check_edges(vertices, proof_only(items))
+  @footprint.add_line(vertices)
 }
 
 fn Checker.check_polygon(edit self, polygon: Value) {
@@ -136,19 +137,10 @@ fn Checker.check_ring(edit self, ring: Value, role: Role) {
   @check_length(ring, "a ring", items.size, min_ring_positions)
   vertices = @check_positions(items)
   @check_closure(vertices, proof_only(items))
-
-  // A mask's long edges are unsplit crossings, which add nothing to the footprint themselves.
-  if is_world_mask(vertices) { @footprint.add_every_longitude() }
-
   @check_edges(vertices, proof_only(items))
   direction = direction_of(vertices, role, proof_only(items), proof_only(@park))
   if direction_problem(ring.offset, role, direction) is some(problem) { @problems.push(problem) }
-}
-
-fn is_world_mask(ring: [Vertex?]) -> Bool {
-  ring.all(vertex => vertex?.point is some(point) and point.longitude.abs() == 180 * degree)
-    and ring.any(vertex => vertex?.point?.longitude == -180 * degree)
-    and ring.any(vertex => vertex?.point?.longitude == 180 * degree)
+  @footprint.add_ring(vertices)
 }
 
 // Here and below, `items` are the values that the vertices were read from.
@@ -175,11 +167,7 @@ fn Checker.check_edges(edit self, vertices: [Vertex?], items: ProofOnly<[Value]>
 
     (some(start), some(end)) = (vertices[i - 1], vertices[i]) else continue
     (some(a), some(b)) = (start.point, end.point) else continue
-    if is_stretched(a, b) {
-      @problems.push(stretched_edge(start.position, end.position))
-    } else {
-      @footprint.add_edge(a, b)
-    }
+    if is_stretched(a, b) { @problems.push(stretched_edge(start.position, end.position)) }
   }
 }
 
@@ -199,6 +187,7 @@ fn Checker.check_positions(edit self, items: [Value]) -> List<Vertex?> {
 
   var vertices = List<Vertex?>()
   vertices.reserve(items.size)
+  @footprint.points.reserve(items.size)
   for i, item in items {
     invariant are_read(vertices, items[..i], @park)
       and marks_in(@problems) == marks_in(old @problems)

@@ -1,7 +1,9 @@
 // Finds the box around a map, for --extent.
+import ./antimeridian { is_stretched }
 import ./bounds { Bounds }
 import ./globe { Angle, Point, degree }
 import ./order { judge }
+import ./vertex { Vertex }
 
 const half_globe = 180 * degree
 const whole_globe = 360 * degree
@@ -13,19 +15,40 @@ pub data Span { west: Angle, east: Angle } where west <= east
 // `spans` are the longitudes that its lines and rings pass over between those points.
 pub data Footprint { points: List<Point> = [], spans: List<Span> = [] }
 
+// Adds the longitudes that a line passes over. An unsplit crossing counts only by its ends.
+pub fn Footprint.add_line(edit self, line: [Vertex?]) {
+  var previous: Point? = none
+  for vertex in line {
+    point = vertex?.point
+    if previous is some(a) and point is some(b) and not is_stretched(a, b) { @add_edge(a, b) }
+    previous = point
+  }
+}
+
+// A mask of the world passes over every longitude, though its long edges are unsplit crossings.
+pub fn Footprint.add_ring(edit self, ring: [Vertex?]) {
+  if is_world_mask(ring) {
+    @spans.push(Span { west: -half_globe, east: half_globe })
+  } else {
+    @add_line(ring)
+  }
+}
+
+fn is_world_mask(ring: [Vertex?]) -> Bool {
+  ring.all(vertex => vertex?.point is some(point) and point.longitude.abs() == half_globe)
+    and ring.any(vertex => vertex?.point?.longitude == -half_globe)
+    and ring.any(vertex => vertex?.point?.longitude == half_globe)
+}
+
 // An edge that overlaps the last span only widens it, so a line or a ring seldom needs more than
 // one.
-pub fn Footprint.add_edge(edit self, a: Point, b: Point) {
+fn Footprint.add_edge(edit self, a: Point, b: Point) {
   (west, east) = (min(a.longitude, b.longitude), max(a.longitude, b.longitude))
   if edit @spans.last() is some(last) and west <= last.east and last.west <= east {
     last = Span { west: min(last.west, west), east: max(last.east, east) }
   } else {
     @spans.push(Span { west, east })
   }
-}
-
-pub fn Footprint.add_every_longitude(edit self) {
-  @spans.push(Span { west: -half_globe, east: half_globe })
 }
 
 pub fn Footprint.append(edit self, take other: Footprint) {

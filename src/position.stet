@@ -14,6 +14,7 @@ pub fn position_of(value: Value) -> Position? {
   }
 
   var numbers = List<Str>()
+  numbers.reserve(value.items().size)
   for item in value.items() {
     :number(written) = item.content else return none
     numbers.push(written)

@@ -84,9 +84,11 @@ pub fn direction_of(
     if area == 0 { result is :flat } else { result.twice_area() == area }
   }
 
-  points = ring.filter_map(vertex => vertex?.point)
+  if ring.size < min_ring_positions { return :unjudged }
+  var points = List<Point>()
+  points.reserve(ring.size)
   proof points_are_read(ring, items, park)
-  if points.size < ring.size or points.size < min_ring_positions { return :unjudged }
+  for vertex in ring { points.push(vertex?.point else return :unjudged) }
 
   // Stretched around the globe, a ring runs the opposite way to the one that its author meant.
   if has_stretched_edge(points) { return :unjudged }
