@@ -1,16 +1,14 @@
 // What can put swaps in doubt all through a map, so that a repair leaves them alone.
 import ./bounds { Bounds }
 import ./objects { Checked }
-import ./order { Fault }
+import ./order { Order }
 
 pub type Doubt = outside_park | other_crs | overlap
 
-// A swap is weak if only the bounds speak for it.
-pub fn Doubt.covers(self, fault: Fault?) -> Bool {
-  is_weak_swap = fault == :fits_reversed
+pub fn Doubt.covers(self, order: Order) -> Bool {
   match self {
-    :outside_park | :overlap => is_weak_swap
-    :other_crs => fault?.kind == :swapped
+    :outside_park | :overlap => order is :weak_swap
+    :other_crs => order.is_swap()
   }
 }
 

@@ -10,10 +10,11 @@ import ./marks { is_called_backward, points_of }
 import ./promises { looks_swapped }
 import ./remedies {
   area_if_judged, has_doubted_swap, has_larger_hole, hides_no_misorder, is_called_unclosed,
-  is_closing, is_doubted, is_due_closing, is_due_reversing, is_due_swapping, is_exchanged,
-  is_faithful, is_in_doubt, is_reversing, is_settled, is_swapping, looks_right, role_at,
+  is_closing, is_due_closing, is_due_reversing, is_due_swapping, is_exchanged, is_faithful,
+  is_held_back, is_reversing, is_settled, is_swapping, role_at,
 }
 import ./ring { Direction, Role, closure_problem, direction_of }
+import ./survey { Survey, order_of }
 import ./syntax { Value }
 import ./vertex { vertex_of }
 import ./winding { is_reverse, reversing_turns_it_around }
@@ -52,9 +53,9 @@ fn chain_of(take positions: List<Value>) -> Chain {
 pub fn mend(edit groups: List<Group>, shape: Shape, park: Bounds?, doubts: [Doubt]) -> List<Doubt> {
   spec are_rings = shape is :polygon | :polygons
 
-  // A geometry is left alone just if its swaps are in doubt, or no repair is due. Otherwise none is
-  // due afterward, so a second call changes nothing.
-  claim if is_in_doubt(old groups, park, doubts) {
+  // A geometry is left alone just if a swap is in doubt or has an unsure neighbor, or no repair is
+  // due. Otherwise none is due afterward, so a second call changes nothing.
+  claim if is_held_back(old groups, park, doubts) {
     identical(groups, old groups)
   } else {
     every group in groups { is_settled(group, are_rings, park) }
@@ -65,7 +66,7 @@ pub fn mend(edit groups: List<Group>, shape: Shape, park: Bounds?, doubts: [Doub
   }
 
   claim groups.size == (old groups).size
-  claim is_in_doubt(old groups, park, doubts) or every g in 0..groups.size {
+  claim is_held_back(old groups, park, doubts) or every g in 0..groups.size {
     before = (old groups)[g]
     groups[g].size == before.size and every i in 0..before.size {
       before[i].is_changed() or is_faithful(before[i], groups[g][i], park)
@@ -77,10 +78,19 @@ pub fn mend(edit groups: List<Group>, shape: Shape, park: Bounds?, doubts: [Doub
     result.has(doubt) == (doubts.has(doubt) and has_doubted_swap(old groups, park, doubt))
   }
 
-  // Half a trail swapped back is worse than none.
-  if has_position(groups, each => is_swapped(each, park))
-      and has_position(groups, each => not is_order_known(each, park, doubts)) {
-    return doubts.filter(doubt => has_position(groups, each => is_covered(each, park, doubt)))
+  var survey = Survey.new(groups, park)
+
+  // A doubt about the whole map holds back each geometry with a swap that it covers.
+  var covering = List<Doubt>()
+  for doubt in doubts {
+    if survey.finds(order => doubt.covers(order)) { covering.push(doubt) }
+  }
+
+  if not covering.is_empty() { return covering }
+
+  // An unsure neighbor may be swapped too, and half a trail swapped back is worse than none.
+  if survey.finds(order => order.is_swap()) and survey.finds(order => order is :unsure) {
+    return []
   }
 
   for edit group in groups { mend_group(edit group, shape is :polygon | :polygons, park) }
@@ -109,36 +119,6 @@ fn mend_group(edit group: Group, are_rings: Bool, park: Bounds?) {
   proof ring_repairs_are_harmless(written, swapped, closed, group, park)
 }
 
-fn has_position(groups: [Group], is_wanted: fn(Value) -> Bool) -> Bool {
-  groups.any(group => group.any(chain => chain.positions.any(position => is_wanted(position))))
-}
-
-fn is_swapped(position: Value, park: Bounds?) -> Bool {
-  claim result == looks_swapped(position, park)
-
-  vertex_of(position, park)?.fault?.kind == :swapped
-}
-
-fn is_order_known(position: Value, park: Bounds?, doubts: [Doubt]) -> Bool {
-  fault = vertex_of(position, park)?.fault
-  if fault?.kind != :swapped { return is_surely_right(position, park) }
-  not doubts.any(doubt => doubt.covers(fault))
-}
-
-fn is_covered(position: Value, park: Bounds?, doubt: Doubt) -> Bool {
-  claim result == is_doubted(position, park, doubt)
-
-  doubt.covers(vertex_of(position, park)?.fault)
-}
-
-fn is_surely_right(position: Value, park: Bounds?) -> Bool {
-  claim result == looks_right(position, park)
-
-  var reversed = copy position
-  exchange_numbers(edit reversed)
-  is_swapped(reversed, park)
-}
-
 fn exchange_numbers(edit position: Value) {
   claim if items_of(old position).size >= 2 {
     is_exchanged(old position, position)
@@ -159,7 +139,7 @@ fn Chain.swap_back(edit self, park: Bounds?) {
       == old @swaps
         + written[..i].filter(each => looks_swapped(each, park)).map(each => each.offset)
 
-    if is_swapped(position, park) {
+    if order_of(position, park).is_swap() {
       exchange_numbers(edit position)
       @swaps.push(position.offset)
     }

@@ -11,6 +11,15 @@ pub table Fault       | kind: Kind    | finding: Str {
   outside_park        | :outside_park | "is outside the park's bounds"
 }
 
+// What's known of the order of a position's two numbers, for a repair to go by.
+pub type Order =
+  | strong_swap   // Its latitude is impossible.
+  | weak_swap     // Only the bounds say that it's swapped.
+  | surely_right  // It would be called swapped if it were reversed.
+  | unsure
+
+pub fn Order.is_swap(self) -> Bool { self is :strong_swap | :weak_swap }
+
 pub spec fn is_on_globe(longitude: Angle?, latitude: Angle?) -> Bool {
   longitude is not none and latitude is some(angle) and -90 * degree <= angle <= 90 * degree
 }

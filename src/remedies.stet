@@ -6,17 +6,17 @@ import ./bounds { Bounds }
 import ./doubt { Doubt }
 import ./marks { angle_at, closure_marks, is_called_backward, is_judged, point_of, points_of }
 import ./mend { Chain, Group }
-import ./order { has_swap_evidence, is_on_globe }
+import ./order { Order, has_swap_evidence, is_on_globe }
 import ./promises { looks_swapped }
 import ./ring { Role }
 import ./syntax { Value }
 import ./winding { twice_area }
 
-pub spec fn looks_right(value: Value, park: Bounds?) -> Bool {
+spec fn looks_right(value: Value, park: Bounds?) -> Bool {
   is_position(value) and has_swap_evidence(angle_at(value, 1), angle_at(value, 0), park)
 }
 
-pub spec fn has_swap(groups: [Group], park: Bounds?) -> Bool {
+spec fn has_swap(groups: [Group], park: Bounds?) -> Bool {
   groups.any(group => group.any(chain => is_due_swapping(chain, park)))
 }
 
@@ -25,7 +25,20 @@ spec fn is_weak_swap(value: Value, park: Bounds?) -> Bool {
   looks_swapped(value, park) and is_on_globe(angle_at(value, 0), angle_at(value, 1))
 }
 
-pub spec fn is_doubted(value: Value, park: Bounds?, doubt: Doubt) -> Bool {
+pub spec fn has_order(value: Value, park: Bounds?, order: Order) -> Bool {
+  match order {
+    :strong_swap => looks_swapped(value, park) and not is_weak_swap(value, park)
+    :weak_swap => is_weak_swap(value, park)
+    :surely_right => looks_right(value, park)
+    :unsure => not looks_swapped(value, park) and not looks_right(value, park)
+  }
+}
+
+pub spec fn is_order_in(groups: [Group], park: Bounds?, order: Order) -> Bool {
+  groups.any(group => group.any(chain => chain.positions.any(each => has_order(each, park, order))))
+}
+
+spec fn is_doubted(value: Value, park: Bounds?, doubt: Doubt) -> Bool {
   match doubt {
     :outside_park | :overlap => is_weak_swap(value, park)
     :other_crs => looks_swapped(value, park)
@@ -38,11 +51,14 @@ pub spec fn has_doubted_swap(groups: [Group], park: Bounds?, doubt: Doubt) -> Bo
   )
 }
 
-pub spec fn is_in_doubt(groups: [Group], park: Bounds?, doubts: [Doubt]) -> Bool {
-  if doubts.any(doubt => has_doubted_swap(groups, park, doubt)) { return true }
-  has_swap(groups, park) and groups.any(group => group.any(chain => {
-    chain.positions.any(each => not looks_swapped(each, park) and not looks_right(each, park))
-  }))
+// It has a swap, and another position that's neither swapped nor surely right.
+spec fn has_unsure_neighbor(groups: [Group], park: Bounds?) -> Bool {
+  has_swap(groups, park) and is_order_in(groups, park, :unsure)
+}
+
+// The two reasons to make no repair of any kind to a geometry.
+pub spec fn is_held_back(groups: [Group], park: Bounds?, doubts: [Doubt]) -> Bool {
+  doubts.any(doubt => has_doubted_swap(groups, park, doubt)) or has_unsure_neighbor(groups, park)
 }
 
 // The same numbers, as they were written, with the first two exchanged.

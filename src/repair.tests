@@ -308,7 +308,7 @@ test "a ring isn't reversed if it's left open, or its direction isn't judged" {
   expect_no_repair("Polygon", "[{ring}]")
 }
 
-test "a geometry whose swaps are in doubt isn't closed or reversed either" {
+test "a geometry whose swaps have an unsure neighbor isn't closed or reversed either" {
   expect_no_repair("MultiPolygon", "[[[[0,0],[0,1],[1,1]]], [[[0,100],[1,100],[1,101]]]]")
 }
 
