@@ -8,19 +8,19 @@ import ./objects
 import ./problem { Problem }
 import ./report { Repairs, locate }
 import ./rewrite { Writer }
-import ./validate { byte_order_mark, read_tree }
+import ./source { Source }
 
 // `doubts` has just those that cover one of the map's swaps.
 pub data Repaired { bytes: List<u8>, repairs: Repairs, doubts: List<Doubt> }
 
 // Returns none if the file isn't JSON.
 pub fn repair(file: [u8], park: Bounds? = none) -> Repaired? {
-  claim (result is none) == (read_tree(file.strip_prefix(byte_order_mark) else file) fails _)
+  claim (result is none) == (Source.new(file).read_tree() fails _)
 
   // Each geometry is mended with the doubts about the whole of the original map.
   claim before mend(_, _, bounds, given) {
     bounds == park
-      and last read_tree returned tree
+      and last Source.read_tree returned tree
       and last objects.check returned map
       and given.has(:outside_park)
         == marks_due(parts_in(tree, false), park).any(mark => mark.kind is :outside_park)
@@ -28,12 +28,12 @@ pub fn repair(file: [u8], park: Bounds? = none) -> Repaired? {
       and given.has(:overlap) == (park is some(box) and box.overlaps_its_reverse())
   }
 
-  text = file.strip_prefix(byte_order_mark) else file
-  root = read_tree(text) catch _ { return none }
+  source = Source.new(file)
+  root = source.read_tree() catch _ { return none }
   checked = objects.check(root, park)
   doubts = doubts_about(checked, park)
   proof marks_keep_kind(checked.problems, :outside_park)
-  var writer = Writer.new(file[..file.size - text.size], text)
+  var writer = Writer.new(source)
   var entries = List<Problem>(), repairs = Repairs {}, raised = Set<Doubt>()
   for geometry in checked.flawed {
     var groups = groups_of(geometry.coordinates, geometry.shape)
@@ -57,7 +57,7 @@ pub fn repair(file: [u8], park: Bounds? = none) -> Repaired? {
     repairs.swapped = repairs.swapped.checked_add(swaps.size) else panic("each swap is in the file")
   }
 
-  repairs.findings = locate(entries, text, root)
+  repairs.findings = locate(entries, source.text, root)
   Repaired { bytes: writer.finish(), repairs, doubts: doubts.filter(doubt => raised.has(doubt)) }
 }
 

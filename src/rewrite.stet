@@ -1,15 +1,13 @@
 // Writes a map's copy. Each of its bytes is taken from the original, so no number is ever reworded.
 import ./mend { Chain }
+import ./source { Source }
 import ./syntax { Value }
 
 // Offsets are in `text`, which has been copied as far as `done`.
 pub type Writer { text: [u8], done: Size = 0, bytes: List<u8> }
 
-// `prefix` is what comes before the text in the file.
-pub fn Writer.new(prefix: [u8], text: [u8]) -> Writer {
-  from text
-
-  Writer { text, bytes: copy prefix }
+pub fn Writer.new(source: Source) -> Writer {
+  Writer { text: source.text, bytes: copy source.mark }
 }
 
 // Chains must come in the order of the file, and have no malformed position.
