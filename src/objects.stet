@@ -45,8 +45,8 @@ table owner_of(name: Str) -> Family? {
 // Any other member is foreign (section 6.1), and isn't looked at.
 fn is_defined(name: Str) -> Bool { name is "type" | "id" | "bbox" or owner_of(name) is not none }
 
-// A geometry whose coordinates have a problem. `first_problem` is an index into the map's problems.
-pub data Flawed { coordinates: read Value, shape: Shape, first_problem: Size }
+// A geometry whose coordinates have a problem. `feature` names the feature that it's in, if any.
+pub data Flawed { coordinates: read Value, shape: Shape, feature: Text? = none }
 
 // `flawed` is in the order of the file.
 pub data Checked {
@@ -66,15 +66,21 @@ type Checker {
   has_other_crs: Bool = false,
 }
 
+// How many of each the walk had found at some moment.
+data Progress { features: Int, problems: Size, flawed: Size }
+
+fn Checker.progress(self) -> Progress {
+  Progress { features: @feature_count, problems: @problems.size, flawed: @flawed.size }
+}
+
 pub fn check(root: Value, park: Bounds?) -> Checked {
   claim marks_in(result.problems) == marks_due(parts_in(root, false), park)
   claim has_structure_error(result.problems) == not is_sound(root, none)
   claim result.footprint.points == points_due(parts_in(root, false), park)
 
   var checker = Checker { park }
-  if is_feature(checker.check_object(root, :top), :top) {
-    checker.finish_feature(root, features_before: 0, first_problem: 0)
-  }
+  start = checker.progress()
+  if is_feature(checker.check_object(root, :top), :top) { checker.finish_feature(root, start) }
 
   Checked {
     problems: checker.problems,
@@ -94,7 +100,7 @@ fn Checker.check_object(edit self, object: Value, slot: Slot) -> ObjectType? {
   claim tracks_structure(old @problems, @problems, is_sound(object, slot.family))
   claim @footprint.points
     == old @footprint.points + points_due(parts_in(object, slot is :feature), @park)
-  claim @problems.size >= old @problems.size
+  claim @problems.size >= old @problems.size and @flawed.size >= old @flawed.size
 
   :object(members) = object.content else {
     @problems.push(wrong_value(object, slot.subject, "an object"))
@@ -218,7 +224,7 @@ fn Checker.check_collection(edit self, object: Value, name: Str, slot: Slot) {
         []
       }
 
-  claim @problems.size >= old @problems.size
+  claim @problems.size >= old @problems.size and @flawed.size >= old @flawed.size
 
   claim tracks_structure(
     old @problems,
@@ -247,10 +253,8 @@ fn Checker.check_collection(edit self, object: Value, name: Str, slot: Slot) {
     invariant @footprint.points
       == old @footprint.points + points_due(parts_in_all(items[..index], slot is :feature), @park)
 
-    (features_before, first_problem) = (@feature_count, @problems.size)
-    if is_feature(@check_object(item, slot), slot) {
-      @finish_feature(item, features_before, first_problem)
-    }
+    start = @progress()
+    if is_feature(@check_object(item, slot), slot) { @finish_feature(item, start) }
   }
 }
 
@@ -263,16 +267,19 @@ table is_feature(checked_as: ObjectType?, slot: Slot) -> Bool {
   _                         | _        => false
 }
 
-// Counts the feature, and names it in the problems that were found inside it.
-fn Checker.finish_feature(edit self, feature: Value, features_before: Int, first_problem: Size) {
-  require first_problem <= @problems.size
+// Counts the feature, and names it in the problems and geometries that were found since its start.
+fn Checker.finish_feature(edit self, feature: Value, start: Progress) {
+  require start.problems <= @problems.size, start.flawed <= @flawed.size
   claim marks_in(@problems) == marks_in(old @problems)
   claim tracks_structure(old @problems, @problems, true)
 
-  @feature_count = features_before  // One that's misplaced inside this one is just part of it.
+  @feature_count = start.features  // One that's misplaced inside this one is just part of it.
   @feature_count += 1
+  if @problems.size == start.problems { return }
+
   label = feature_label(feature, @feature_count)
-  for edit problem in @problems[first_problem..] { problem.feature = label }
+  for edit problem in @problems[start.problems..] { problem.feature = label }
+  for edit geometry in @flawed[start.flawed..] { geometry.feature = label }
 }
 
 // For example: feature 3 "Duck pond" (id 17)
@@ -301,7 +308,7 @@ fn Checker.check_feature(edit self, feature: Value) {
         []
       }
 
-  claim @problems.size >= old @problems.size
+  claim @problems.size >= old @problems.size and @flawed.size >= old @flawed.size
 
   claim tracks_structure(
     old @problems,
@@ -361,10 +368,7 @@ fn Checker.check_coordinates(edit self, geometry: Value, shape: Shape) {
 
   value = @required(geometry, "coordinates") else return
   checked = coordinates.check(value, shape, @park)
-  if not checked.problems.is_empty() {
-    @flawed.push(Flawed { coordinates: value, shape, first_problem: @problems.size })
-  }
-
+  if not checked.problems.is_empty() { @flawed.push(Flawed { coordinates: value, shape }) }
   @problems.append(checked.problems)
   @footprint.append(checked.footprint)
 }

@@ -52,8 +52,7 @@ pub fn repair(file: [u8], park: Bounds? = none) -> Repaired? {
       }
     }
 
-    problem = checked.problems.get(geometry.first_problem) else panic("no problem is ever removed")
-    entries.append(entries_for(swaps, closings, problem.feature))
+    entries.append(entries_for(swaps, closings, geometry.feature))
     repairs.swapped = repairs.swapped.checked_add(swaps.size) else panic("each swap is in the file")
   }
 
