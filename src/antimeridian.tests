@@ -21,7 +21,7 @@ test "a split feature is one valid feature" {
 test "each part of a split feature has its own direction" {
   backward = "[[[-170, 40], [-180, 40], [-180, 50], [-170, 50], [-170, 40]]]"
   report = validate(geometry("MultiPolygon", "[{west_part}, {backward}]"))
-  expect report.findings.map(found => (found.problem.kind, found.path))
+  expect report.findings.map(found => (found.problem.kind, found.place.path))
     == [(:backward_ring, "coordinates[1][0]")]
 }
 

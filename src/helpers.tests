@@ -28,5 +28,5 @@ pub fn kinds(map: Str, park: Bounds? = none) -> List<Kind> {
 
 // One line for each problem, with its column.
 pub fn messages(map: Str) -> Text {
-  validate(map).findings.map(found => "{found.column}: {found.problem.message}").join("\n")
+  validate(map).findings.map(found => "{found.place.column}: {found.problem.message}").join("\n")
 }

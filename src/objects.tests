@@ -131,6 +131,9 @@ test "however objects are nested, each problem names the feature that it's in" (
   map.add(nest, none, is_listed: false)
   report = validate(map.text)
   expect report.findings.count(found => found.problem.kind is :obsolete_crs) == map.owners.size
-  for found in report.findings { expect found.problem.feature == map.owners[found.line - 1] }
+  for found in report.findings {
+    expect found.problem.feature == map.owners[found.place.line - 1]
+  }
+
   expect report.feature_count == map.feature_count
 }

@@ -1,12 +1,13 @@
 // What the technician reads: a map's problems in the order of the file, and a summary.
 import printf
-import ./cursor { Cursor, place_after }
+import ./cursor { Cursor }
 import ./extent { Footprint }
+import ./place { Place, Remark, is_counted_in, place_of }
 import ./problem { Problem, Severity }
 import ./syntax { Value }
 
 // A problem, and how a person can find it.
-pub data Finding { problem: Problem, line: Int, column: Int, path: Text }
+pub data Finding { problem: Problem, place: Place }
 
 pub data Report { findings: List<Finding>, feature_count: Int, footprint: Footprint = Footprint {} }
 
@@ -14,9 +15,7 @@ pub spec fn problems_in(findings: [Finding]) -> [Problem] {
   findings.map(finding => finding.problem)
 }
 
-pub spec fn Finding.is_located_in(self, text: [u8]) -> Bool {
-  @problem.offset <= text.size and (@line, @column) == place_after(text[..@problem.offset])
-}
+pub spec fn Finding.is_located_in(self, text: [u8]) -> Bool { @place.is_at(@problem.offset, text) }
 
 // `text` is what the problems' offsets refer to, and `root` is its tree, if it could be parsed.
 pub fn locate(take problems: List<Problem>, text: [u8], root: read Value?) -> List<Finding> {
@@ -30,13 +29,10 @@ pub fn locate(take problems: List<Problem>, text: [u8], root: read Value?) -> Li
   spec sorted = problems
   for i, problem in take problems {
     invariant identical(problems_in(findings), sorted[..i])
-    invariant cursor.offset <= text.size
-      and (cursor.line, cursor.column) == place_after(text[..cursor.offset])
+    invariant is_counted_in(cursor, text)
 
-    if problem.offset > text.size { panic("a problem's offset is within the text") }
-    cursor.advance(text, problem.offset)
-    path = root?.path_to(problem.offset) else ""
-    findings.push(Finding { problem, line: cursor.line, column: cursor.column, path })
+    place = place_of(problem.offset, edit cursor, text, root)
+    findings.push(Finding { problem, place })
   }
 
   findings
@@ -53,7 +49,6 @@ fn Report.count(self, severity: Severity) -> Int {
   @findings.count(finding => finding.problem.kind.severity == severity)
 }
 
-// Names in the map are other people's text, so they're made safe for a terminal.
 pub fn Report.each_line<E>(self, file_name: Str, show: fn(Str) fails E, with_extent: Bool = false) {
   for finding in @findings {
     finding.each_line(file_name, finding.problem.kind.severity.name, show)
@@ -68,14 +63,14 @@ pub fn Report.each_line<E>(self, file_name: Str, show: fn(Str) fails E, with_ext
 }
 
 fn Finding.each_line<E>(self, file_name: Str, status: Str, show: fn(Str) fails E) {
-  show(printf.replace_control_chars(@headline(file_name, status)))
-  if not @path.is_empty() { show(printf.replace_control_chars("    at {@path}")) }
-}
+  remark = Remark {
+    status,
+    feature: @problem.feature,
+    message: @problem.message,
+    kind: @problem.kind,
+  }
 
-fn Finding.headline(self, file_name: Str, status: Str) -> Text {
-  var line = "{file_name}:{@line}:{@column}: {status}: "
-  if @problem.feature is some(feature) { line.add("{feature}: ") }
-  line + "{@problem.message} [{@problem.kind.code()}]"
+  @place.each_line(file_name, remark, show)
 }
 
 fn Report.summary(self) -> Text {

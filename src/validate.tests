@@ -10,9 +10,9 @@ fn expect_planted_report(plan: Plan) {
   found = report.findings.map(finding => Mistake {
     kind: finding.problem.kind,
     feature: finding.problem.feature,
-    line: finding.line,
-    column: finding.column,
-    path: finding.path,
+    line: finding.place.line,
+    column: finding.place.column,
+    path: finding.place.path,
   })
 
   expect found == map.mistakes
@@ -53,7 +53,7 @@ test "with any one value replaced, a map is still checked, and each problem is i
   for map in with_one_value_replaced(odd_values) {
     for finding in validate(map, sample_park).findings {
       expect finding.problem.kind is not :not_json
-      if finding.path.strip_prefix("features[")?.cut(']') is some((index, _)) {
+      if finding.place.path.strip_prefix("features[")?.cut(']') is some((index, _)) {
         number = (index.to_int() else panic("a path's index is a number")) + 1
         expect finding.problem.feature?.starts_with("feature {number}") == true
       } else {
