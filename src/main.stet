@@ -109,7 +109,7 @@ fn repair_file(
   report = validate(repaired.bytes, park)
   save_copy(target.path(), repaired.bytes) catch e { return save_failure(e) }
   for doubt in repaired.doubts { Log.line("parkcheck: {system.unquoted_line(doubt.note())}") }
-  print_report(report, target.text(), with_extent, preface: repaired.repairs.lines(name_of(file)))
+  print_report(report, target.text(), with_extent, preface: repaired.listing.lines(name_of(file)))
 }
 
 // If this fails, it has left nothing at the path.

@@ -2,16 +2,15 @@
 import ./anatomy { parts_in }
 import ./bounds { Bounds }
 import ./doubt { Doubt, doubts_about }
+import ./listing { Listing, Tally }
 import ./marks { marks_due, marks_keep_kind }
 import ./mend { groups_of, mend }
 import ./objects
-import ./problem { Problem }
-import ./report { Repairs, locate }
 import ./rewrite { Writer }
 import ./source { Source }
 
 // `doubts` has just those that cover one of the map's swaps.
-pub data Repaired { bytes: List<u8>, repairs: Repairs, doubts: List<Doubt> }
+pub data Repaired { bytes: List<u8>, listing: Listing, doubts: List<Doubt> }
 
 // Returns none if the file isn't JSON.
 pub fn repair(file: [u8], park: Bounds? = none) -> Repaired? {
@@ -33,44 +32,18 @@ pub fn repair(file: [u8], park: Bounds? = none) -> Repaired? {
   checked = objects.check(root, park)
   doubts = doubts_about(checked, park)
   proof marks_keep_kind(checked.problems, :outside_park)
-  var writer = Writer.new(source)
-  var entries = List<Problem>(), repairs = Repairs {}, raised = Set<Doubt>()
+
+  var writer = Writer.new(source), tally = Tally {}, raised = Set<Doubt>()
   for geometry in checked.flawed {
     var groups = groups_of(geometry.coordinates, geometry.shape)
     raised.extend(mend(edit groups, geometry.shape, park, doubts))
-
-    var swaps = List<Size>(), closings = List<Size>()
-    for group in groups {
-      for chain in group {
-        if chain.is_changed() { writer.add_chain(chain) }
-        swaps.extend(chain.swaps)
-        if chain.was_reversed { repairs.reversed += 1 }
-        if chain.was_closed {
-          closings.extend(chain.slots.last_items(1))
-          repairs.closed += 1
-        }
-      }
-    }
-
-    entries.append(entries_for(swaps, closings, geometry.feature))
-    repairs.swapped = repairs.swapped.checked_add(swaps.size) else panic("each swap is in the file")
+    writer.add_geometry(groups)
+    tally.add_geometry(groups, geometry.feature)
   }
 
-  repairs.findings = locate(entries, source.text, root)
-  Repaired { bytes: writer.finish(), repairs, doubts: doubts.filter(doubt => raised.has(doubt)) }
-}
-
-// The swap comes first, since `locate` keeps the order of two entries at one place.
-fn entries_for(swaps: [Size], closings: [Size], feature: Text?) -> List<Problem> {
-  var entries = List<Problem>()
-  if swaps.first() is some(offset) {
-    message = "{swaps.size.with_noun("position")} swapped back"
-    entries.push(Problem { offset, kind: :swapped, message, feature })
+  Repaired {
+    bytes: writer.finish(),
+    listing: tally.listing(source.text, root),
+    doubts: doubts.filter(doubt => raised.has(doubt)),
   }
-
-  for offset in closings {
-    entries.push(Problem { offset, kind: :unclosed_ring, message: "ring closed", feature })
-  }
-
-  entries
 }

@@ -12,8 +12,8 @@ fn copy_of(map: Str, park: Bounds? = none) -> Text {
   repaired(map, park).bytes.utf8() else panic("the copy is UTF-8")
 }
 
-fn listing(map: Str, park: Bounds? = none) -> Text {
-  repaired(map, park).repairs.lines("map").join("\n")
+fn listed(map: Str, park: Bounds? = none) -> Text {
+  repaired(map, park).listing.lines("map").join("\n")
 }
 
 fn expect_repair(title: Str, before: Str, after: Str, park: Bounds? = none) {
@@ -23,7 +23,7 @@ fn expect_repair(title: Str, before: Str, after: Str, park: Bounds? = none) {
 
 fn expect_no_repair(title: Str, coordinates: Str, park: Bounds? = none) {
   map = geometry(title, coordinates)
-  expect copy_of(map, park) == map and repaired(map, park).repairs == Repairs {}
+  expect copy_of(map, park) == map and repaired(map, park).listing == Listing {}
 }
 
 fn expect_harmless_repair(map: Str, park: Bounds?) {
@@ -31,11 +31,11 @@ fn expect_harmless_repair(map: Str, park: Bounds?) {
   var added = List.filled(256, 0)
   for byte in first.bytes { added[byte] += 1 }
   for byte in map.bytes { added[byte] -= 1 }
-  expect added.min() == 0 and added['['] == first.repairs.closed
-  if first.repairs == Repairs {} { expect first.bytes == map.bytes }
+  expect added.min() == 0 and added['['] == first.listing.counts.closed
+  if first.listing == Listing {} { expect first.bytes == map.bytes }
 
   second = repair(first.bytes, park) else panic("the copy is JSON")
-  expect second.bytes == first.bytes and second.repairs == Repairs {}
+  expect second.bytes == first.bytes and second.listing == Listing {}
 }
 
 test "with any one value replaced, a map's repair keeps every byte, and is final" {
@@ -200,13 +200,13 @@ test "repairs are made just where the check looks, whatever else is wrong" {
 test "a byte order mark is kept, and isn't counted as a column" {
   map = "\u{feff}{geometry("Point", "[47, -122]")}"
   expect copy_of(map) == map.replace("47, -122", "-122, 47")
-  expect listing(map).starts_with("map:1:34: ")
+  expect listed(map).starts_with("map:1:34: ")
 }
 
 test "a geometry's swaps get one entry, at the first" {
   lines = geometry("MultiLineString", "[[[-122, 47], [48, -122]], [[-122, 47], [49, -122]]]")
   named = feature(geometry("Point", "[47, -122]")).replace("null", `{"name": "Caf\u00e9\n"}`)
-  expect listing(collection([feature("null"), feature(lines), named])) == """
+  expect listed(collection([feature("null"), feature(lines), named])) == """
     map:3:110: repaired: feature 2: 2 positions swapped back [swapped]
         at features[1].geometry.coordinates[0][1]
     map:4:105: repaired: feature 3 "Café�": 1 position swapped back [swapped]
@@ -270,7 +270,7 @@ test "closing is judged after swapping" {
 
 test "swaps and closings are listed in the order of the original" {
   map = geometry("MultiPolygon", "[\n[[[100,0],[101,0],[101,1]]],\n[[[100,0],[101,0],[1,101]]]]")
-  expect listing(map) == """
+  expect listed(map) == """
     map:2:19: repaired: ring closed [unclosed-ring]
         at coordinates[0][0][2]
     map:3:19: repaired: 1 position swapped back [swapped]
@@ -292,7 +292,7 @@ test "reversing moves positions as they're written, and leaves what's between th
 test "one ring can be swapped back, closed and reversed" {
   (before, after) = ("[[[0,100],[1,100], [1,101]]]", "[[[100,0],[101,1], [100,1], [100,0]]]")
   expect_repair("Polygon", before, after)
-  expect listing(geometry("Polygon", before))
+  expect listed(geometry("Polygon", before))
     .ends_with("map: repaired: 3 positions swapped back, 1 ring closed, 1 ring reversed")
 }
 

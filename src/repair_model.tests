@@ -274,7 +274,7 @@ fn expect_model_repair(geometries: [Geometry], park: Park?, is_on_grid: Bool) {
   expect first.bytes.utf8() == after.text + "]}"
   totals = "map: repaired: {swapped.with_noun("position")} swapped back, "
     + "{closed.with_noun("ring")} closed, {reversed.with_noun("ring")} reversed"
-  expect first.repairs.lines("map") == before.listing + [totals]
+  expect first.listing.lines("map") == before.listing + [totals]
 
   words = Set.of(spots.flat_map(spot => spot.doubts(context)))
   expect first.doubts.size == words.size
@@ -284,5 +284,5 @@ fn expect_model_repair(geometries: [Geometry], park: Park?, is_on_grid: Bool) {
   }
 
   second = repair(first.bytes, bounds) else panic("the copy is JSON")
-  expect second.bytes == first.bytes and second.repairs.lines("map").size == 1
+  expect second.bytes == first.bytes and second.listing.lines("map").size == 1
 }

@@ -51,7 +51,7 @@ fn Report.count(self, severity: Severity) -> Int {
 
 pub fn Report.each_line<E>(self, file_name: Str, show: fn(Str) fails E, with_extent: Bool = false) {
   for finding in @findings {
-    finding.each_line(file_name, finding.problem.kind.severity.name, show)
+    finding.place.each_line(file_name, remark_on(finding.problem), show)
   }
 
   if with_extent {
@@ -62,15 +62,9 @@ pub fn Report.each_line<E>(self, file_name: Str, show: fn(Str) fails E, with_ext
   show(printf.replace_control_chars("{file_name}: {@summary()}"))
 }
 
-fn Finding.each_line<E>(self, file_name: Str, status: Str, show: fn(Str) fails E) {
-  remark = Remark {
-    status,
-    feature: @problem.feature,
-    message: @problem.message,
-    kind: @problem.kind,
-  }
-
-  @place.each_line(file_name, remark, show)
+fn remark_on(problem: Problem) -> Remark {
+  kind = problem.kind
+  Remark { status: kind.severity.name, feature: problem.feature, message: problem.message, kind }
 }
 
 fn Report.summary(self) -> Text {
@@ -81,27 +75,4 @@ fn Report.summary(self) -> Text {
     @count(:warning).with_noun("warning"),
   ]
   "{verdict}: {counts.join(", ")}"
-}
-
-// What was done to a map's copy. `findings` are the swaps and closings, placed in the original.
-pub data Repairs {
-  findings: List<Finding> = [],
-  swapped: Int = 0,
-  closed: Int = 0,
-  reversed: Int = 0,
-}
-
-pub fn Repairs.lines(self, file_name: Str) -> List<Text> {
-  var lines = List<Text>()
-  for finding in @findings {
-    finding.each_line(file_name, "repaired", line => lines.push(line))
-  }
-
-  counts = [
-    "{@swapped.with_noun("position")} swapped back",
-    "{@closed.with_noun("ring")} closed",
-    "{@reversed.with_noun("ring")} reversed",
-  ]
-  lines.push(printf.replace_control_chars("{file_name}: repaired: {counts.join(", ")}"))
-  lines
 }

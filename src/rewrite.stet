@@ -1,5 +1,5 @@
 // Writes a map's copy. Each of its bytes is taken from the original, so no number is ever reworded.
-import ./mend { Chain }
+import ./mend { Chain, Group }
 import ./source { Source }
 import ./syntax { Value }
 
@@ -10,8 +10,17 @@ pub fn Writer.new(source: Source) -> Writer {
   Writer { text: source.text, bytes: copy source.mark }
 }
 
-// Chains must come in the order of the file, and have no malformed position.
-pub fn Writer.add_chain(edit self, chain: Chain) {
+// Geometries must come in the order of the file.
+pub fn Writer.add_geometry(edit self, groups: [Group]) {
+  for group in groups {
+    for chain in group {
+      if chain.is_changed() { @add_chain(chain) }
+    }
+  }
+}
+
+// A chain that was changed has no malformed position.
+fn Writer.add_chain(edit self, chain: Chain) {
   if chain.positions.size < chain.slots.size { panic("no position is lost") }
   for i, slot in chain.slots {
     @add_span(@done, slot)
