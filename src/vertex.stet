@@ -11,8 +11,8 @@ import ./syntax { Value }
 // so that one mistake doesn't lead to false reports about the shape.
 pub data Vertex { position: Position, fault: Fault?, point: Point? }
 
-// Returns none if the value isn't a position.
-pub fn vertex_of(value: Value, park: Bounds?) -> Vertex? {
+// Returns none if the value isn't a position. It's inline because the check calls it for each one.
+pub inline fn vertex_of(value: Value, park: Bounds?) -> Vertex? {
   from value
   claim is_read(result, value, park)
 
