@@ -90,7 +90,7 @@ pub spec fn closure_marks(positions: [Value]) -> [Mark] {
   mark_if(is_open, :unclosed_ring, last.offset)
 }
 
-spec fn is_finely_written(position: Value) -> Bool {
+pub spec fn is_finely_written(position: Value) -> Bool {
   numbers = numbers_of(position)
   numbers.size >= 2 and (is_finer_than_unit(numbers[0]) or is_finer_than_unit(numbers[1]))
 }

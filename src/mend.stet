@@ -1,4 +1,5 @@
-// Decides one geometry's repairs, and makes them on its positions. It asks the check what's wrong.
+// Decides one geometry's repairs, and makes them on its positions.
+// It judges positions and rings by the same functions as the check.
 part proofs/mend
 
 import ./anatomy { items_of }
@@ -7,11 +8,12 @@ import ./bounds { Bounds }
 import ./coordinates { Shape }
 import ./doubt { Doubt }
 import ./marks { is_called_backward, points_of }
+import ./order { Order }
 import ./promises { looks_swapped }
 import ./remedies {
-  area_if_judged, has_doubted_swap, has_larger_hole, hides_no_misorder, is_called_unclosed,
-  is_closing, is_due_closing, is_due_reversing, is_due_swapping, is_exchanged, is_faithful,
-  is_held_back, is_reversing, is_settled, is_swapping, role_at,
+  area_if_judged, has_doubted_swap, has_larger_hole, has_swap, hides_no_misorder,
+  is_called_unclosed, is_closing, is_due_closing, is_due_reversing, is_due_swapping, is_exchanged,
+  is_faithful, is_held_back, is_order_in, is_reversing, is_settled, is_swapping, role_at,
 }
 import ./ring { Direction, Role, closure_problem, direction_of }
 import ./survey { Survey, order_of }
@@ -79,13 +81,10 @@ pub fn mend(edit groups: List<Group>, shape: Shape, park: Bounds?, doubts: [Doub
   }
 
   var survey = Survey.new(groups, park)
+  proof orders_show_swaps(groups, park)
 
   // A doubt about the whole map holds back each geometry with a swap that it covers.
-  var covering = List<Doubt>()
-  for doubt in doubts {
-    if survey.finds(order => doubt.covers(order)) { covering.push(doubt) }
-  }
-
+  covering = doubts_covering(edit survey, doubts)
   if not covering.is_empty() { return covering }
 
   // An unsure neighbor may be swapped too, and half a trail swapped back is worse than none.
@@ -95,6 +94,25 @@ pub fn mend(edit groups: List<Group>, shape: Shape, park: Bounds?, doubts: [Doub
 
   for edit group in groups { mend_group(edit group, shape is :polygon | :polygons, park) }
   []
+}
+
+fn doubts_covering(edit survey: Survey, doubts: [Doubt]) -> List<Doubt> {
+  claim every order: Order { survey.includes(order) == (old survey).includes(order) }
+  claim every doubt: Doubt {
+    result.has(doubt) == (doubts.has(doubt) and covers_any(doubt, survey))
+  }
+
+  var covering = List<Doubt>()
+  for i, doubt in doubts {
+    invariant every order: Order { survey.includes(order) == (old survey).includes(order) }
+    invariant every each: Doubt {
+      covering.has(each) == (doubts[..i].has(each) and covers_any(each, old survey))
+    }
+
+    if survey.finds(order => doubt.covers(order)) { covering.push(doubt) }
+  }
+
+  covering
 }
 
 fn mend_group(edit group: Group, are_rings: Bool, park: Bounds?) {

@@ -16,7 +16,7 @@ spec fn looks_right(value: Value, park: Bounds?) -> Bool {
   is_position(value) and has_swap_evidence(angle_at(value, 1), angle_at(value, 0), park)
 }
 
-spec fn has_swap(groups: [Group], park: Bounds?) -> Bool {
+pub spec fn has_swap(groups: [Group], park: Bounds?) -> Bool {
   groups.any(group => group.any(chain => is_due_swapping(chain, park)))
 }
 
@@ -34,8 +34,12 @@ pub spec fn has_order(value: Value, park: Bounds?, order: Order) -> Bool {
   }
 }
 
+pub spec fn is_order_among(positions: [Value], park: Bounds?, order: Order) -> Bool {
+  positions.any(each => has_order(each, park, order))
+}
+
 pub spec fn is_order_in(groups: [Group], park: Bounds?, order: Order) -> Bool {
-  groups.any(group => group.any(chain => chain.positions.any(each => has_order(each, park, order))))
+  groups.any(group => group.any(chain => is_order_among(chain.positions, park, order)))
 }
 
 spec fn is_doubted(value: Value, park: Bounds?, doubt: Doubt) -> Bool {

@@ -1,9 +1,11 @@
 // The rules for a polygon's rings (RFC 7946, section 3.1.6). The check and the repair both go by
 // these.
-import ./antimeridian { has_stretched_edge }
+part proofs/ring
+
+import ./antimeridian { has_stretched_edge, is_stretched }
 import ./bounds { Bounds }
 import ./globe { Point }
-import ./marks { is_called_backward, is_judged, points_of }
+import ./marks { edge_marks, is_called_backward, is_finely_written, is_judged, point_of, points_of }
 import ./number { have_same_value, is_same_value }
 import ./position { Position }
 import ./problem { Problem }
@@ -88,19 +90,34 @@ pub fn direction_of(
   var points = List<Point>()
   points.reserve(ring.size)
   proof points_are_read(ring, items, park)
-  for vertex in ring { points.push(vertex?.point else return :unjudged) }
+  for i, vertex in ring {
+    invariant points.size == i and every j in 0..i { ring[j]?.point == points[j] }
+    invariant points == ring[..i].filter_map(each => each?.point)
+
+    points.push(vertex?.point else return :unjudged)
+  }
+
+  proof edges_are_read(points, items, park)
 
   // Stretched around the globe, a ring runs the opposite way to the one that its author meant.
   if has_stretched_edge(points) { return :unjudged }
 
   measures = measure(points)
-  if measures.is_thin and ring.any(vertex => vertex?.position.is_rounded() == true) {
-    return :too_thin
-  }
-
+  if measures.is_thin and has_rounded_position(ring, items, park) { return :too_thin }
   if measures.twice_area == 0 { return :flat }
   area = measures.unsigned_twice_area()
   if (measures.twice_area > 0) == (role is :outer) { :forward(area) } else { :backward(area) }
+}
+
+fn has_rounded_position(
+  ring: [Vertex?],
+  items: ProofOnly<[Value]>,
+  park: ProofOnly<Bounds?>,
+) -> Bool {
+  proved require are_read(ring, items, park), every vertex in ring { vertex is not none }
+  claim result == items.any(item => is_finely_written(item))
+
+  ring.any(vertex => vertex is some(found) and found.position.is_rounded())
 }
 
 // `offset` is where the ring begins.

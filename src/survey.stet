@@ -2,7 +2,7 @@
 import ./bounds { Bounds }
 import ./mend { Group }
 import ./order { Order, judge }
-import ./remedies { has_order, is_order_in }
+import ./remedies { has_order, is_order_among, is_order_in }
 import ./syntax { Value }
 import ./vertex { vertex_of }
 
@@ -27,22 +27,35 @@ pub type Survey {
 }
   claim @done <= @positions.size
   claim every order: Order {
-    @seen.has(order) == @positions[..@done].any(each => has_order(each, @park, order))
+    @seen.has(order) == is_order_among(@positions[..@done], @park, order)
   }
 
-pub spec fn Survey.includes(self, order: Order) -> Bool {
-  @positions.any(each => has_order(each, @park, order))
-}
+pub spec fn Survey.includes(self, order: Order) -> Bool { is_order_among(@positions, @park, order) }
 
 pub fn Survey.new(groups: [Group], park: Bounds?) -> Survey {
   from groups
   claim every order: Order { result.includes(order) == is_order_in(groups, park, order) }
 
   var positions = List<read Value>()
-  for group in groups {
-    for chain in group {
+  for g, group in groups {
+    invariant every order: Order {
+      is_order_among(positions, park, order) == is_order_in(groups[..g], park, order)
+    }
+
+    for c, chain in group {
+      invariant every order: Order {
+        is_order_among(positions, park, order)
+          == (is_order_in(groups[..g], park, order)
+            or group[..c].any(each => is_order_among(each.positions, park, order)))
+      }
+
+      spec before = positions
       positions.reserve(chain.positions.size)
-      for position in chain.positions { positions.push(position) }
+      for i, position in chain.positions {
+        invariant identical(positions[..], before + chain.positions[..i])
+
+        positions.push(position)
+      }
     }
   }
 

@@ -1,4 +1,4 @@
-// Why the three steps lose nothing, and leave nothing to repair.
+// Why the three steps lose nothing and leave nothing to repair, and what a survey shows.
 part of mend
 
 proof fn swapping_is_harmless(written: [Chain], swapped: [Chain], park: Bounds?) {
@@ -114,4 +114,16 @@ proof fn points_are_reversed(ring: [Value], reversed: [Value], park: Bounds?) {
     prove points_of(reversed, park)
       == points_of(reversed[..1], park) + points_of(reversed[1..], park)
   }
+}
+
+spec fn covers_any(doubt: Doubt, survey: Survey) -> Bool {
+  any order: Order { doubt.covers(order) and survey.includes(order) }
+}
+
+proof fn orders_show_swaps(groups: [Group], park: Bounds?) {
+  spec has_weak_swap = is_order_in(groups, park, :weak_swap)
+  claim has_swap(groups, park) == (has_weak_swap or is_order_in(groups, park, :strong_swap))
+  claim has_doubted_swap(groups, park, :outside_park) == has_weak_swap
+  claim has_doubted_swap(groups, park, :overlap) == has_weak_swap
+  claim has_doubted_swap(groups, park, :other_crs) == has_swap(groups, park)
 }
