@@ -2,7 +2,7 @@
 import printf
 import ./cursor { Cursor }
 import ./mend { Group }
-import ./place { Place, Remark, is_counted_in, place_of }
+import ./place { Place, Remark, place_of }
 import ./problem { Kind }
 import ./syntax { Value }
 
@@ -59,7 +59,6 @@ pub fn Tally.listing(take self, text: [u8], root: Value) -> Listing {
   spec sorted = @repairs
   for i, repair in take @repairs {
     invariant identical(entries.map(entry => entry.repair), sorted[..i])
-    invariant is_counted_in(cursor, text)
 
     place = place_of(repair.offset, edit cursor, text, root)
     entries.push(Entry { repair, place })

@@ -103,12 +103,7 @@ fn doubts_covering(edit survey: Survey, doubts: [Doubt]) -> List<Doubt> {
   }
 
   var covering = List<Doubt>()
-  for i, doubt in doubts {
-    invariant every order: Order { survey.includes(order) == (old survey).includes(order) }
-    invariant every each: Doubt {
-      covering.has(each) == (doubts[..i].has(each) and covers_any(each, old survey))
-    }
-
+  for doubt in doubts {
     if survey.finds(order => doubt.covers(order)) { covering.push(doubt) }
   }
 

@@ -10,7 +10,7 @@ pub spec fn Place.is_at(self, offset: Size, text: [u8]) -> Bool {
   offset <= text.size and (@line, @column) == place_after(text[..offset])
 }
 
-pub spec fn is_counted_in(cursor: Cursor, text: [u8]) -> Bool {
+spec fn is_counted_in(cursor: Cursor, text: [u8]) -> Bool {
   cursor.offset <= text.size and (cursor.line, cursor.column) == place_after(text[..cursor.offset])
 }
 

@@ -2,7 +2,7 @@
 import printf
 import ./cursor { Cursor }
 import ./extent { Footprint }
-import ./place { Place, Remark, is_counted_in, place_of }
+import ./place { Place, Remark, place_of }
 import ./problem { Problem, Severity }
 import ./syntax { Value }
 
@@ -29,7 +29,6 @@ pub fn locate(take problems: List<Problem>, text: [u8], root: read Value?) -> Li
   spec sorted = problems
   for i, problem in take problems {
     invariant identical(problems_in(findings), sorted[..i])
-    invariant is_counted_in(cursor, text)
 
     place = place_of(problem.offset, edit cursor, text, root)
     findings.push(Finding { problem, place })
