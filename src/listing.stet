@@ -2,6 +2,7 @@
 import printf
 import ./cursor { Cursor }
 import ./mend { Group }
+import ./objects { Feature }
 import ./place { Place, Remark, place_of }
 import ./problem { Kind }
 import ./syntax { Value }
@@ -17,7 +18,7 @@ pub data Counts { swapped: Int = 0, closed: Int = 0, reversed: Int = 0 }
 // The repairs so far.
 pub data Tally { repairs: List<Repair> = [], counts: Counts = Counts {} }
 
-pub fn Tally.add_geometry(edit self, groups: [Group], feature: Text?) {
+pub fn Tally.add_geometry(edit self, groups: [Group], feature: Feature?) {
   var swaps = List<Size>(), closings = List<Size>()
   for group in groups {
     for chain in group {
@@ -34,10 +35,12 @@ pub fn Tally.add_geometry(edit self, groups: [Group], feature: Text?) {
 
   // The swap comes first, since sorting keeps the order of two repairs at one place.
   if swaps.first() is some(offset) {
-    @repairs.push(Repair { offset, change: :swapped_back(swaps.size), feature })
+    @repairs.push(Repair { offset, change: :swapped_back(swaps.size), feature: feature?.label() })
   }
 
-  for offset in closings { @repairs.push(Repair { offset, change: :closed, feature }) }
+  for offset in closings {
+    @repairs.push(Repair { offset, change: :closed, feature: feature?.label() })
+  }
 }
 
 // A repair, and how a person can find it.

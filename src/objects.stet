@@ -45,8 +45,11 @@ table owner_of(name: Str) -> Family? {
 // Any other member is foreign (section 6.1), and isn't looked at.
 fn is_defined(name: Str) -> Bool { name is "type" | "id" | "bbox" or owner_of(name) is not none }
 
-// A geometry whose coordinates have a problem. `feature` names the feature that it's in, if any.
-pub data Flawed { coordinates: read Value, shape: Shape, feature: Text? = none }
+// What a feature is known by. `name` is its property of that name.
+pub data Feature { number: Int, name: read Value?, id: read Value? }
+
+// A geometry whose coordinates have a problem, and the feature that it's in, if any.
+pub data Flawed { coordinates: read Value, shape: Shape, feature: Feature? = none }
 
 // `flawed` is in the order of the file.
 pub data Checked {
@@ -268,7 +271,8 @@ table is_feature(checked_as: ObjectType?, slot: Slot) -> Bool {
 }
 
 // Counts the feature, and names it in the problems and geometries that were found since its start.
-fn Checker.finish_feature(edit self, feature: Value, start: Progress) {
+fn Checker.finish_feature(edit self, object: Value, start: Progress) {
+  from object
   require start.problems <= @problems.size, start.flawed <= @flawed.size
   claim marks_in(@problems) == marks_in(old @problems)
   claim tracks_structure(old @problems, @problems, true)
@@ -277,19 +281,18 @@ fn Checker.finish_feature(edit self, feature: Value, start: Progress) {
   @feature_count += 1
   if @problems.size == start.problems { return }
 
-  label = feature_label(feature, @feature_count)
+  name = object.get("properties")?.get("name")
+  feature = Feature { number: @feature_count, name, id: object.get("id") }
+  label = feature.label()
   for edit problem in @problems[start.problems..] { problem.feature = label }
-  for edit geometry in @flawed[start.flawed..] { geometry.feature = label }
+  for edit geometry in @flawed[start.flawed..] { geometry.feature = feature }
 }
 
 // For example: feature 3 "Duck pond" (id 17)
-fn feature_label(feature: Value, number: Int) -> Text {
-  var label = "feature {number}"
-  if feature.get("properties") is some(properties) and properties.get("name") is some(name) {
-    if name.content is :string(text) { label.add(" \"{excerpt(text)}\"") }
-  }
-
-  if feature.get("id") is some(id) {
+pub fn Feature.label(self) -> Text {
+  var label = "feature {@number}"
+  if @name is some(name) and name.content is :string(text) { label.add(" \"{excerpt(text)}\"") }
+  if @id is some(id) {
     if id.content is :string(text) { label.add(" (id \"{excerpt(text)}\")") }
     if id.content is :number(written) { label.add(" (id {excerpt(written)})") }
   }
