@@ -105,9 +105,7 @@ fn Checker.check_line(edit self, line: Value) {
 
   items = @read_array(line, "a line") else return
   @check_length(line, "a line", items.size, min_line_positions)
-  vertices = @check_positions(items)
-  @check_edges(vertices, proof_only(items))
-  @footprint.add_line(vertices)
+  @check_edges(@check_positions(items), proof_only(items))
 }
 
 fn Checker.check_polygon(edit self, polygon: Value) {
@@ -168,6 +166,7 @@ fn Checker.check_edges(edit self, vertices: [Vertex?], items: ProofOnly<[Value]>
     (some(start), some(end)) = (vertices[i - 1], vertices[i]) else continue
     (some(a), some(b)) = (start.point, end.point) else continue
     if is_stretched(a, b) { @problems.push(stretched_edge(start.position, end.position)) }
+    @footprint.add_edge(a, b)
   }
 }
 

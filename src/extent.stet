@@ -15,40 +15,28 @@ pub data Span { west: Angle, east: Angle } where west <= east
 // `spans` are the longitudes that its lines and rings pass over between those points.
 pub data Footprint { points: List<Point> = [], spans: List<Span> = [] }
 
-// Adds the longitudes that a line passes over. An unsplit crossing counts only by its ends.
-pub fn Footprint.add_line(edit self, line: [Vertex?]) {
-  var previous: Point? = none
-  for vertex in line {
-    point = vertex?.point
-    if previous is some(a) and point is some(b) and not is_stretched(a, b) { @add_edge(a, b) }
-    previous = point
-  }
-}
-
-// A mask of the world passes over every longitude, though its long edges are unsplit crossings.
-pub fn Footprint.add_ring(edit self, ring: [Vertex?]) {
-  if is_world_mask(ring) {
-    @spans.push(Span { west: -half_globe, east: half_globe })
-  } else {
-    @add_line(ring)
-  }
-}
-
-fn is_world_mask(ring: [Vertex?]) -> Bool {
-  ring.all(vertex => vertex?.point is some(point) and point.longitude.abs() == half_globe)
-    and ring.any(vertex => vertex?.point?.longitude == -half_globe)
-    and ring.any(vertex => vertex?.point?.longitude == half_globe)
-}
-
-// An edge that overlaps the last span only widens it, so a line or a ring seldom needs more than
-// one.
-fn Footprint.add_edge(edit self, a: Point, b: Point) {
+// An unsplit crossing counts only by its ends. An edge that overlaps the last span only widens it,
+// so a line or a ring seldom needs more than one.
+pub fn Footprint.add_edge(edit self, a: Point, b: Point) {
+  if is_stretched(a, b) { return }
   (west, east) = (min(a.longitude, b.longitude), max(a.longitude, b.longitude))
   if edit @spans.last() is some(last) and west <= last.east and last.west <= east {
     last = Span { west: min(last.west, west), east: max(last.east, east) }
   } else {
     @spans.push(Span { west, east })
   }
+}
+
+// Adds what a ring passes over besides its edges. A mask of the world passes over every longitude,
+// though its long edges are unsplit crossings.
+pub fn Footprint.add_ring(edit self, ring: [Vertex?]) {
+  if is_world_mask(ring) { @spans.push(Span { west: -half_globe, east: half_globe }) }
+}
+
+fn is_world_mask(ring: [Vertex?]) -> Bool {
+  ring.all(vertex => vertex?.point is some(point) and point.longitude.abs() == half_globe)
+    and ring.any(vertex => vertex?.point?.longitude == -half_globe)
+    and ring.any(vertex => vertex?.point?.longitude == half_globe)
 }
 
 pub fn Footprint.append(edit self, take other: Footprint) {
